@@ -1,0 +1,72 @@
+// A floor plan, which is the part of a gallery that never moves.
+import ./grid { Cell, cell }
+
+// Every plan has this size, not counting its outer wall. It fills a terminal of 80 by 24.
+pub const width = 19
+pub const height = 7
+
+// A switch opens the doors that have its letter.
+pub type Circuit = a | b | c
+
+pub type Item = key | prize
+
+pub type Tile =
+  | wall
+  | statue
+  | floor
+  | entrance
+  | exit
+  | switch(Circuit)
+  | door(Circuit)
+  | locked_door
+  | stand(Item)
+
+pub type Plan { tiles: List<Tile> } where tiles.size == width * height
+
+table tile_for(symbol: u8) -> Tile? {
+  '#'  => :wall
+  'o'  => :statue
+  '.'  => :floor
+  'S'  => :entrance
+  'E'  => :exit
+  'a'  => :switch(:a)
+  'b'  => :switch(:b)
+  'c'  => :switch(:c)
+  'A'  => :door(:a)
+  'B'  => :door(:b)
+  'C'  => :door(:c)
+  'K'  => :locked_door
+  'k'  => :stand(:key)
+  '$'  => :stand(:prize)
+  else => none
+}
+
+// Reads a drawing that has a symbol for each tile. Plans are constants, so a mistake in one stops
+// the build.
+pub fn Plan.new(drawing: Str) -> Plan {
+  var tiles = List<Tile>()
+  for row in drawing.lines() {
+    if row.size != width { panic("this row of a plan has the wrong width: {row}") }
+    for symbol in row.bytes {
+      tiles.push(tile_for(symbol) else panic("unknown symbol in {row}"))
+    }
+  }
+
+  Plan { tiles }
+}
+
+// Every cell inside the outer wall, in reading order.
+pub const cells: List<Cell> = List.filled_by(width * height, i => cell(i % width, i / width))
+
+pub fn Plan.tile(self, at: Cell) -> Tile {
+  if 0 <= at.x < width and 0 <= at.y < height { @tiles[at.y * width + at.x] } else { :wall }
+}
+
+pub fn Plan.find(self, tile: Tile) -> Cell? { cells.first_where(at => @tile(at) == tile) }
+
+test "a plan is read from its drawing, and has a wall around it" {
+  plan = Plan("S.aA#.............E\n" + "...................\n".repeat(6))
+  expect plan.tile(cell(2, 0)) == :switch(:a) and plan.tile(cell(3, 0)) == :door(:a)
+  expect plan.find(:exit) == cell(18, 0) and plan.find(:statue) is none
+  expect plan.tile(cell(each(-1, 19), 1)) == :wall and plan.tile(cell(1, each(-1, 7))) == :wall
+}
