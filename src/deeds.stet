@@ -1,0 +1,66 @@
+// What a self can do in a turn, and what can stop it. The same rules apply to you and to your
+// earlier selves.
+import ./grid { Cell, Direction }
+import ./plan { Circuit, Item, Plan }
+import ./world { Who, World }
+
+// What the player asks for.
+pub type Action = wait | step(Direction)
+
+// What a self did, which is what it has to do again in every later loop.
+pub type Deed = wait | walk(Direction) | pick_up(Direction, Item)
+
+pub type Obstacle = wall | shut_door(Circuit) | locked_door | item_gone(Item, holder: Who)
+
+// Returns the cell where a self that's at `from` would be after this deed.
+pub fn Deed.destination(self, from: Cell) -> Cell {
+  match self {
+    :wait => from
+    :walk(direction) | :pick_up(direction, _) => from.next(direction)
+  }
+}
+
+// Returns the deed that an action amounts to, though something may stop it.
+pub fn intended(plan: Plan, world: World, who: Who, action: Action) -> Deed {
+  :step(direction) = action else return :wait
+  to = world.selves[who].next(direction)
+  if plan.tile(to) is :stand(item) and world.holder(item) is none {
+    return :pick_up(direction, item)
+  }
+
+  :walk(direction)
+}
+
+// Returns what stops a self from doing a deed, if anything does.
+pub fn obstacle(plan: Plan, world: World, who: Who, deed: Deed) -> Obstacle? {
+  to = deed.destination(world.selves[who])
+  match deed {
+    :wait => none
+    :walk(_) => barrier(plan, world, who, to)
+    :pick_up(_, item) => {
+      if world.holder(item) is some(holder) { return :item_gone(item, holder) }
+      barrier(plan, world, who, to)
+    }
+  }
+}
+
+fn barrier(plan: Plan, world: World, who: Who, at: Cell) -> Obstacle? {
+  match plan.tile(at) {
+    :wall | :statue => :wall
+    :door(circuit) if not world.open_doors.has(at) => :shut_door(circuit)
+    :locked_door if not world.open_doors.has(at) and world.key_holder != who => :locked_door
+    else => none
+  }
+}
+
+// Does a deed that nothing stops.
+pub fn perform(plan: Plan, edit world: World, who: Who, deed: Deed) {
+  to = deed.destination(world.selves[who])
+  world.selves[who] = to
+  if plan.tile(to) is :locked_door { world.open_doors.push_unique(to) }
+  match deed {
+    :wait | :walk(_) => {}
+    :pick_up(_, :key) => world.key_holder = who
+    :pick_up(_, :prize) => world.prize_holder = who
+  }
+}

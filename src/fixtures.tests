@@ -1,0 +1,13 @@
+// Helpers that the tests share.
+import ./gallery { Gallery }
+import ./plan { Plan }
+
+// Returns a gallery whose plan has these rows at its top left, and is solid wall elsewhere.
+pub fn room(rows: [Str]) -> Gallery {
+  var drawing = ""
+  for y in 0..plan.height {
+    drawing.add((rows.get(y) else "").pad_end(plan.width, '#') + "\n")
+  }
+
+  Gallery { title: "Test", plan: Plan(drawing) }
+}

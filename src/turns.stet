@@ -1,0 +1,70 @@
+// One turn of the game, in which every self acts and then the museum does.
+import ./deeds { Action, Deed, Obstacle }
+import ./gallery { Gallery }
+import ./grid { Cell }
+import ./plan { Plan }
+import ./world { Who, World }
+
+// An earlier self, standing at `at`, can't repeat the deed that it did in this turn.
+pub data Paradox { who: Who, turn: Size, at: Cell, deed: Deed, cause: Obstacle }
+
+pub data Report {
+  // What you did. If something stopped you, you waited, and `bump` is what it was.
+  deed: Deed,
+  bump: Obstacle?,
+  paradox: Paradox?,
+}
+
+// Plays a turn, in which each earlier self repeats its deed in `script` and you try `action`.
+//
+// After a paradox the world is left as it was at that instant, so that it shows the cause.
+pub fn play(gallery: Gallery, edit world: World, script: [Deed], action: Action) -> Report
+    uses nothing {
+  require script.size == world.selves.size - 1
+
+  world.turn += 1
+  var held_up = List<Who>()
+  for who, deed in script {
+    if not attempt(gallery.plan, edit world, who, deed) { held_up.push(who) }
+  }
+
+  you = world.you()
+  wanted = deeds.intended(gallery.plan, world, you, action)
+  bump = deeds.obstacle(gallery.plan, world, you, wanted)
+  deed: Deed = if bump is none { wanted } else { :wait }
+  deeds.perform(gallery.plan, edit world, you, deed)
+
+  paradox = catch_up(gallery.plan, edit world, script, held_up)
+  if paradox is none { world.move_doors(gallery.plan) }
+  Report { deed, bump, paradox }
+}
+
+// Does the deed if nothing stops it, and returns whether it was done.
+fn attempt(plan: Plan, edit world: World, who: Who, deed: Deed) -> Bool {
+  if deeds.obstacle(plan, world, who, deed) is not none { return false }
+  deeds.perform(plan, edit world, who, deed)
+  true
+}
+
+// Lets the selves that were held up try again, since another self may have cleared their way in
+// the same turn. It's a paradox only when none of those that are left can act.
+fn catch_up(plan: Plan, edit world: World, script: [Deed], take held_up: List<Who>) -> Paradox? {
+  while held_up.first() is some(earliest) {
+    cause = deeds.obstacle(plan, world, earliest, script[earliest])
+    free = held_up.find_where(who => deeds.obstacle(plan, world, who, script[who]) is none)
+    if free is some(index) {
+      who = held_up.remove(index)
+      deeds.perform(plan, edit world, who, script[who])
+    } else {
+      return Paradox {
+        who: earliest,
+        turn: world.turn,
+        at: world.selves[earliest],
+        deed: script[earliest],
+        cause: cause else panic("a self that isn't free has an obstacle"),
+      }
+    }
+  }
+
+  none
+}
