@@ -1,5 +1,7 @@
 // Helpers that the tests share.
 import ./gallery { Gallery }
+import ./heist { Heist }
+import ./moves
 import ./plan { Plan }
 
 // Returns a gallery whose plan has these rows at its top left, and is solid wall elsewhere.
@@ -9,5 +11,9 @@ pub fn room(rows: [Str]) -> Gallery {
     drawing.add((rows.get(y) else "").pad_end(plan.width, '#') + "\n")
   }
 
-  Gallery { title: "Test", plan: Plan(drawing) }
+  Gallery { title: "Test", loops: 4, turns: 24, plan: Plan(drawing) }
+}
+
+pub fn after(gallery: Gallery, written: Str) -> Heist {
+  heist.replay(gallery, moves.literal(written))
 }

@@ -1,4 +1,12 @@
 // What a designer decides about a gallery.
+import ./moves { Move }
 import ./plan { Plan }
 
-pub data Gallery { title: Text, plan: Plan }
+pub data Gallery {
+  title: Text,
+  // How many times you may live the last minutes, and how many turns they last.
+  loops: Size,
+  turns: Size,
+  plan: Plan,
+  solution: List<Move> = [],
+} where loops >= 1 and turns >= 1
