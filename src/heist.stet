@@ -24,13 +24,13 @@ pub type Heist {
   pub readonly bump: Obstacle? = none,
 }
 
+pub fn Heist.new(gallery: Gallery) -> Heist { Heist { frames: [World(gallery, 1)] } }
+
 // Returns where these moves lead. This uses no clock and no random numbers, so it's always the
 // same.
 pub fn replay(gallery: Gallery, moves: [Move]) -> Heist uses nothing {
-  var heist = Heist { frames: [World(gallery, 1)] }
-  for move in moves {
-    if heist.allows(gallery, move) { heist.apply(gallery, move) }
-  }
+  var heist = Heist(gallery)
+  for move in moves { _ = heist.play(gallery, move) }
 
   heist
 }
@@ -55,7 +55,9 @@ pub fn Heist.forecast(self, gallery: Gallery) -> Heist {
   future
 }
 
-fn Heist.apply(edit self, gallery: Gallery, move: Move) {
+// Makes the move if it's allowed, and returns whether it was.
+pub fn Heist.play(edit self, gallery: Gallery, move: Move) -> Bool {
+  if not @allows(gallery, move) { return false }
   match move {
     :act(action) => {
       @take_turn(gallery, action)
@@ -71,6 +73,8 @@ fn Heist.apply(edit self, gallery: Gallery, move: Move) {
       }
     }
   }
+
+  true
 }
 
 fn Heist.wait_for_midnight(edit self, gallery: Gallery) {
