@@ -1,43 +1,47 @@
-// Draws the floor plan.
-import extra/tui { Frame }
+// Draws the floor plan, and everyone on it.
+import extra/tui { Color, Frame }
 import ./board { Board, Sprite }
 import ./gallery { Gallery }
 import ./grid { Cell }
+import ./heist { Status }
 import ./palette
-import ./plan { Circuit, Item, Tile }
+import ./plan { Circuit, Item, Plan }
+import ./words
+import ./world { Who, World }
 
-pub fn draw(edit area: Frame, gallery: Gallery) {
+// `status` is how the attempt stands at the moment that `world` shows.
+pub fn draw(edit area: Frame, gallery: Gallery, world: World, status: Status) {
   var board = Board(area.columns, area.rows)
-  for at in plan.cells { draw_tile(edit board, at, gallery.plan.tile(at)) }
+  for at in plan.cells {
+    floor = if (at.x + at.y) % 2 == 0 { palette.light_floor } else { palette.dark_floor }
+    board.fill(at, " ", palette.faint, floor)
+  }
+
+  if status is :paradox(paradox) {
+    board.fill(paradox.deed.destination(paradox.at), "!", palette.paper, palette.alarm)
+  }
+
+  for at in plan.cells { draw_tile(edit board, gallery.plan, world, at) }
+  for who in 0..world.selves.size { draw_self(edit board, world, who, status) }
   board.show(edit area)
 }
 
-fn draw_tile(edit board: Board, at: Cell, tile: Tile) {
-  floor = if (at.x + at.y) % 2 == 0 { palette.light_floor } else { palette.dark_floor }
-  board.fill(at, " ", palette.faint, floor)
-  match tile {
+fn draw_tile(edit board: Board, plan: Plan, world: World, at: Cell) {
+  is_open = world.open_doors.has(at)
+  match plan.tile(at) {
     :floor => {}
-    :wall => board.fill(at, "█", palette.wall, floor)
+    :wall => board.fill(at, "█", palette.wall, palette.wall)
     :statue => board.stamp(at, Sprite { top: " ▟▙ ", bottom: "▄██▄" }, palette.faint)
     :entrance => draw_shelter(edit board, at, " IN ")
     :exit => draw_shelter(edit board, at, "EXIT")
     :switch(circuit) => {
-      sprite = Sprite { top: "╭──╮", bottom: "╰{letter(circuit)}─╯" }
+      sprite = Sprite { top: "╭──╮", bottom: "╰{tag(circuit)}╯" }
       board.stamp(at, sprite, palette.of_circuit(circuit))
     }
-    :door(circuit) => {
-      board.fill(at, "▒", palette.of_circuit(circuit), floor)
-      board.stamp(
-        at,
-        Sprite { top: "", bottom: "▒{letter(circuit).repeat(2)}▒" },
-        palette.of_circuit(circuit),
-      )
-    }
-    :locked_door => {
-      board.fill(at, "▒", palette.gold, floor)
-      board.stamp(at, Sprite { top: "", bottom: "LOCK" }, palette.gold)
-    }
-    :stand(item) => board.stamp(at, item_sprite(item), palette.gold)
+    :door(circuit) => draw_door(edit board, at, is_open, tag(circuit), palette.of_circuit(circuit))
+    :locked_door => draw_door(edit board, at, is_open, "o┐", palette.gold)
+    :stand(item) if world.holder(item) is none => board.stamp(at, item_sprite(item), palette.gold)
+    :stand(_) => board.stamp(at, Sprite { top: "", bottom: " __ " }, palette.faint)
   }
 }
 
@@ -46,9 +50,49 @@ fn draw_shelter(edit board: Board, at: Cell, label: Str) {
   board.stamp(at, Sprite { top: "╭──╮", bottom: label }, palette.paper)
 }
 
+fn draw_door(edit board: Board, at: Cell, is_open: Bool, label: Str, color: Color) {
+  if is_open {
+    return board.stamp(at, Sprite { top: "▘  ▝", bottom: "▖  ▗" }, color)
+  }
+
+  board.fill(at, "▒", palette.ink, color)
+  board.stamp(at, Sprite { top: "", bottom: "▒{label}▒" }, palette.ink)
+}
+
+// Selves that share a cell are drawn as one figure, which lists them all.
+fn draw_self(edit board: Board, world: World, who: Who, status: Status) {
+  at = world.selves[who]
+  var label = "", is_in_trouble = false
+  for other, place in world.selves {
+    if place != at { continue }
+    label.add(if other == world.you() { "@" } else { "{other + 1}" })
+    if status is :paradox(paradox) and paradox.who == other { is_in_trouble = true }
+  }
+
+  if is_held_at(world, :prize, at) { label.add("$") }
+  if is_held_at(world, :key, at) { label.add("┐") }
+  color = if is_in_trouble { palette.alarm } else { palette.of_self(who, world.you()) }
+  face = if is_in_trouble { "(xx)" } else { "(••)" }
+  board.fill(at, " ", palette.ink, color)
+  board.stamp(at, Sprite { top: face, bottom: body(label) }, palette.ink)
+}
+
+fn is_held_at(world: World, item: Item, at: Cell) -> Bool {
+  world.holder(item) is some(holder) and world.selves[holder] == at
+}
+
+// Fits a label into the lower half of a figure.
+fn body(label: Str) -> Text {
+  match label.char_count() {
+    1 => "/{label}{label}\\"
+    2 => "/{label}\\"
+    else => label.char_list().first_items(4).map(char => "{char}").join("")
+  }
+}
+
 table item_sprite(item: Item) -> Sprite {
   :key   => Sprite { top: "", bottom: "o─┬┐" }
   :prize => Sprite { top: "*/\\*", bottom: "<$$>" }
 }
 
-fn letter(circuit: Circuit) -> Text { circuit.name.upper_ascii() }
+fn tag(circuit: Circuit) -> Text { words.letter(circuit).repeat(2) }

@@ -1,11 +1,20 @@
-// What the screen shows, and what each key does.
+// Chooses the screen to show.
 import extra/term_ui as ui
-import ./floor_view
-import ./gallery { Gallery }
+import ./game { Game }
+import ./game_view
 
-pub fn show(gallery: Gallery) {
-  ui.label(gallery.title)
-  ui.canvas((edit area) => floor_view.draw(edit area, gallery))
-  if ui.is_pressed(:char('q'), help: "quit") { ui.quit() }
-  ui.key_help()
+// The floor plan needs this much room at its smallest.
+const min_columns = 80
+const min_rows = 17
+
+pub fn show(edit game: Game) {
+  ui.with_size((columns, rows) => {
+    if columns < min_columns or rows < min_rows {
+      ui.text("Please make the terminal at least {min_columns} by {min_rows}, or press q to quit.")
+    } else {
+      game_view.play(edit game)
+    }
+  })
+
+  if ui.is_pressed(:char('q')) { ui.quit() }
 }

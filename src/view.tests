@@ -1,9 +1,38 @@
+import ./attempt { Attempt }
+import ./fixtures { room }
+import ./gallery { Gallery }
 import ./museum
 
+// Returns the text on the screen after these keys are typed.
+fn screen_after(gallery: Gallery, keys: Str, size: (Int, Int) = (80, 24)) -> Text {
+  var game = Game(Attempt(gallery)), session = ui.Session.new(size)
+  _ = session.render((edit provider) => with ui.View = edit provider { show(edit game) })
+  session.send_keys(keys)
+  session.render((edit provider) => with ui.View = edit provider { show(edit game) }).text()
+}
+
 test "the floor plan fills the terminal" {
-  var session = ui.Session.new((80, 24))
-  frame =
-    session.render((edit provider) => with ui.View = edit provider { show(museum.galleries[0]) })
-  expect frame.text().contains("█".repeat(80))
-  expect frame.text().contains(each("The Cloakroom", " IN ", "EXIT", "<$$>", "▒AA▒"))
+  screen = screen_after(museum.galleries[0], "")
+  expect screen.contains("█".repeat(80))
+  expect screen.contains(each("The Cloakroom", "11:58:00", "@", "EXIT", "<$$>", "▒AA▒"))
+}
+
+test "a terminal that's too small is told so" {
+  expect screen_after(museum.galleries[0], "", each((79, 24), (80, 16)))
+    .contains("at least 80 by 17")
+}
+
+test "each key takes one turn" {
+  expect screen_after(room(["S."]), "\x1b[C\x1b[Dl .").contains("11:58:25 (turn 5)")
+  expect screen_after(room(["SA"]), "l").contains("You lose a turn, because door A is shut")
+}
+
+test "a second Enter doesn't waste a loop" {
+  expect screen_after(room(["S."]), "l\r\r").contains("Loop 2 of 4")
+}
+
+test "a paradox says who, when and why, and can be undone" {
+  expect screen_after(room(["Sk"]), " l\rl ")
+    .contains("PARADOX at 11:58:10 (turn 2): Self 1 can't pick up the key, because you took")
+  expect not screen_after(room(["Sk"]), " l\rl u").contains("PARADOX")
 }

@@ -1,0 +1,85 @@
+// Puts what happens in the game into words.
+import ./deeds { Deed, Obstacle }
+import ./gallery { Gallery }
+import ./heist { Heist }
+import ./plan { Circuit, Item }
+import ./turns { Paradox }
+import ./world { Who }
+
+const seconds_per_turn = 5
+
+// Returns what the museum's clock says after this many turns.
+pub fn clock(gallery: Gallery, turn: Size) -> Text {
+  seconds = 12 * 3600 - (gallery.turns - turn) * seconds_per_turn
+  "{seconds / 3600}:{(seconds / 60 % 60).zero_pad(2)}:{(seconds % 60).zero_pad(2)}"
+}
+
+pub fn time(gallery: Gallery, turn: Size) -> Text { "{clock(gallery, turn)} (turn {turn})" }
+
+pub fn letter(circuit: Circuit) -> Text { circuit.name.upper_ascii() }
+
+pub fn earlier_self(who: Who) -> Text { "Self {who + 1}" }
+
+// Says who can't do what, and why.
+pub fn paradox(paradox: Paradox, you: Who) -> Text {
+  "{earlier_self(paradox.who)} can't {deed(paradox.deed)}, because {obstacle(paradox.cause, you)}"
+}
+
+fn deed(done: Deed) -> Text {
+  match done {
+    :wait => "wait"
+    :walk(direction) => "walk {direction.name}"
+    :pick_up(_, item) => "pick up the {item.name}"
+  }
+}
+
+fn obstacle(cause: Obstacle, you: Who) -> Text {
+  match cause {
+    :wall => "the way is blocked"
+    :shut_door(circuit) => "door {letter(circuit)} is shut"
+    :locked_door => "the door is locked, and needs the key"
+    :item_gone(_, holder) =>
+      "{if holder == you { "you" } else { earlier_self(holder) }} took it first"
+  }
+}
+
+pub type Tone = calm | warning | failure | success
+
+pub data Message { tone: Tone, text: Text }
+
+// Says how the attempt stands, and what the player can do about it.
+pub fn status(gallery: Gallery, heist: Heist) -> Message {
+  now = time(gallery, heist.turn())
+  match heist.status {
+    :playing => Message { tone: :calm, text: news(gallery, heist) }
+    :midnight => Message { tone: :warning, text: "Midnight strikes. Press Enter to loop back." }
+    :out_of_time => ended("Midnight strikes, and the watch has no loops left.")
+    :paradox(broken) => ended("PARADOX at {now}: {paradox(broken, heist.now().you())}.")
+    :won => Message { tone: :success, text: "You're out, and history holds." }
+  }
+}
+
+fn ended(reason: Str) -> Message {
+  Message { tone: :failure, text: "{reason} Press u to undo." }
+}
+
+fn news(gallery: Gallery, heist: Heist) -> Text {
+  you = heist.now().you()
+  if heist.bump is some(cause) { return "You lose a turn, because {obstacle(cause, you)}." }
+  if heist.deeds.last() is some(:pick_up(_, item)) { return picked_up(item) }
+  if heist.turn() == 0 and you > 0 {
+    return "The watch spins back. {earlier_self(you - 1)} is about to do all that you just did."
+  }
+
+  if gallery.plan.tile(heist.now().selves[you]) is :switch(circuit)
+      and heist.has_spare_loop(gallery) {
+    return "Switch {letter(circuit)} is down. Press Enter to stay here until midnight, and loop back."
+  }
+
+  if heist.now().prize_holder == you { "Get to the exit." } else { "Take the prize to the exit." }
+}
+
+table picked_up(item: Item) -> Str {
+  :key   => "You pocket the key. Walk into the locked door to open it."
+  :prize => "You have the prize! Get to the exit."
+}
