@@ -38,6 +38,9 @@ pub fn Board.new(columns: Int, rows: Int) -> Board {
   Board { frame, cell_columns, cell_rows }
 }
 
+// Returns whether a board would be just as tall with one row fewer than this.
+pub fn has_spare_row(rows: Int) -> Bool { (rows - 2 * wall_rows) % plan.height > 0 }
+
 // Covers a cell with one character.
 pub fn Board.fill(edit self, at: Cell, character: Str, color: Color, background: Color) {
   @backgrounds[at] = background

@@ -1,4 +1,5 @@
 // What a designer decides about a gallery.
+import ./grid { Cell }
 import ./moves { Move }
 import ./plan { Plan }
 
@@ -10,3 +11,7 @@ pub data Gallery {
   plan: Plan,
   solution: List<Move> = [],
 } where loops >= 1 and turns >= 1
+
+pub fn Gallery.entrance(self) -> Cell {
+  @plan.find(:entrance) else panic("every gallery has an entrance")
+}

@@ -1,15 +1,47 @@
-// An attempt as the player sees it on the screen.
+// An attempt as the player sees it on the screen, with a cursor that scrubs through its time.
 import ./attempt { Attempt }
+import ./heist { Heist }
 import ./moves { Move }
 
-pub type Game { pub readonly attempt: Attempt }
+pub type Game {
+  pub readonly attempt: Attempt,
+  // The turn that's being looked at, unless that's the present.
+  pub readonly cursor: Size? = none,
+}
 
 pub fn Game.new(attempt: Attempt) -> Game { Game { attempt } }
 
+// Returns this loop's past, followed by what would happen if you stood still.
+pub fn Game.forecast(self) -> Heist { @attempt.heist.forecast(@attempt.gallery) }
+
+pub fn Game.shown_turn(self) -> Size { @cursor else @attempt.heist.turn() }
+
+// Moves the cursor, and stops it at either end of the timeline.
+pub fn Game.scrub(edit self, turns: Int) {
+  turn = (@shown_turn() + turns).clamp(0, @forecast().turn())
+  @cursor = if turn == @attempt.heist.turn() { none } else { turn }
+}
+
+pub fn Game.return_to_present(edit self) { @cursor = none }
+
 pub fn Game.play(edit self, move: Move) {
+  // The player can't see what a move would do while they're looking at another time.
+  if @cursor is not none { return @return_to_present() }
+
   // A loop in which you've done nothing would be wasted, as by one Enter too many.
   if move is :loop_back and @attempt.heist.turn() == 0 { return }
   @attempt.play(move)
 }
 
-pub fn Game.undo(edit self) { @attempt.undo() }
+pub fn Game.undo(edit self) {
+  if @cursor is not none { return @return_to_present() }
+  @attempt.undo()
+}
+
+// Rewinds to the cursor, or with none to the start of this loop, or from there to the start of the
+// loop before.
+pub fn Game.rewind(edit self) {
+  if @cursor is none and @attempt.heist.turn() == 0 { @attempt.undo() }
+  @attempt.rewind_to(@cursor else 0)
+  @return_to_present()
+}

@@ -1,11 +1,14 @@
 // The screen on which a gallery is played, and its keys.
 import extra/term_ui as ui
 import extra/tui { Key, Run, Style }
+import ./board
 import ./floor_view
 import ./game { Game }
+import ./heist { Status }
 import ./moves { Move }
 import ./palette
-import ./words { Message }
+import ./timeline_view
+import ./words
 
 const move_keys: List<(Key, Move)> = [
   (:up, :act(:step(:north))),
@@ -21,27 +24,76 @@ const move_keys: List<(Key, Move)> = [
   (:enter, :loop_back),
 ]
 
-pub fn play(edit game: Game) {
-  draw(game, words.status(game.attempt.gallery, game.attempt.heist))
-  key_row([("←↑↓→", "move"), ("Space", "wait"), ("Enter", "loop"), ("u", "undo"), ("q", "quit")])
+// How many turns each key moves the cursor by. No timeline is as long as the last two.
+const scrub_keys: List<(Key, Int)> = [
+  (:char('['), -1),
+  (:char(']'), 1),
+  (:char('{'), -6),
+  (:char('}'), 6),
+  (:home, -1000),
+  (:end, 1000),
+]
+
+// The rows that the title, the message and the keys take.
+const text_rows = 4
+
+pub fn play(edit game: Game, rows: Size) {
+  draw(game, rows)
+  if game.cursor is none {
+    key_row([
+      ("←↑↓→", "move"),
+      ("Space", "wait"),
+      ("Enter", "loop"),
+      ("u", "undo"),
+      ("[ ]", "scrub"),
+      ("q", "quit"),
+    ])
+  } else {
+    key_row([
+      ("[ ]", "scrub"),
+      ("\{ }", "faster"),
+      ("r", "rewind to here"),
+      ("Space", "back to now"),
+    ])
+  }
+
   for (key, move) in move_keys {
     if ui.is_pressed(key) { game.play(move) }
   }
 
+  for (key, turns) in scrub_keys {
+    if ui.is_pressed(key) { game.scrub(turns) }
+  }
+
   if ui.is_pressed(:char('u')) or ui.is_pressed(:backspace) { game.undo() }
+  if ui.is_pressed(:char('r')) { game.rewind() }
 }
 
-fn draw(game: Game, message: Message) {
+fn draw(game: Game, rows: Size) {
   gallery = game.attempt.gallery
-  heist = game.attempt.heist
+  forecast = game.forecast()
+  turn = game.shown_turn()
   ui.row(padding: (1, 0), () => {
     ui.label(gallery.title, style: Style { bold: true })
     ui.spacer()
-    ui.label("Loop {heist.pasts.size + 1} of {gallery.loops}   ")
-    ui.label(words.time(gallery, heist.turn()), style: Style { bold: true })
+    ui.label("Loop {forecast.pasts.size + 1} of {gallery.loops}   ")
+    ui.label(words.time(gallery, turn), style: Style {
+      bold: true,
+      reverse: game.cursor is not none,
+    })
   })
 
-  ui.canvas((edit area) => floor_view.draw(edit area, gallery, heist.now(), heist.status))
+  status: Status = if turn == forecast.turn() { forecast.status } else { :playing }
+  ui.canvas((edit area) => floor_view.draw(edit area, gallery, forecast.frames[turn], status))
+
+  // The timelines get a ruler unless that would make the floor plan smaller.
+  ruler_rows = if board.has_spare_row(rows - text_rows - gallery.loops) { 1 } else { 0 }
+  ui.canvas(
+    height: :fixed(gallery.loops + ruler_rows),
+    (edit area) => timeline_view.draw(edit area, game, forecast),
+  )
+
+  message = words.message(gallery, game.attempt.heist, forecast, turn)
   ui.column(height: :fixed(2), padding: (1, 0), () => {
     ui.text(message.text, style: palette.of_tone(message.tone))
   })

@@ -12,7 +12,7 @@ pub fn show(edit game: Game) {
     if columns < min_columns or rows < min_rows {
       ui.text("Please make the terminal at least {min_columns} by {min_rows}, or press q to quit.")
     } else {
-      game_view.play(edit game)
+      game_view.play(edit game, rows)
     }
   })
 

@@ -36,3 +36,31 @@ test "a paradox says who, when and why, and can be undone" {
     .contains("PARADOX at 11:58:10 (turn 2): Self 1 can't pick up the key, because you took")
   expect not screen_after(room(["Sk"]), " l\rl u").contains("PARADOX")
 }
+
+// Returns the marks on the timeline that has this name.
+fn timeline(screen: Str, name: Str) -> Text {
+  line = screen.lines().first_where(row => row.starts_with(" {name} ") and row.contains("│"))
+  (line?.cut_text("│").1 else "").replace(" ", "")
+}
+
+test "each self has a timeline" {
+  screen = screen_after(room(["S.ka"]), "l ll\rl")
+  expect timeline(screen, "Self 1") == "→·k" + "A".repeat(21)
+  expect timeline(screen, "You") == "→"
+}
+
+test "scrubbing shows the past and the future" {
+  gallery = room(["S.k"])
+  expect screen_after(gallery, "ll").contains("/@┐\\")
+    and not screen_after(gallery, "ll").contains("o─┬┐")
+  expect screen_after(gallery, "ll[").contains(each("o─┬┐", "(turn 1)", "This was 1 turn ago"))
+  expect screen_after(gallery, "ll\r]]").contains(each("/1┐\\", "(turn 2)", "if you stand still"))
+  expect screen_after(gallery, "ll[r") == screen_after(gallery, "l")
+}
+
+test "a paradox that's coming is marked on its self's timeline" {
+  screen = screen_after(room(["Sk"]), "   l\rl")
+  expect timeline(screen, "Self 1").starts_with("···X·")
+  expect screen.contains("If you stand still until 11:58:20 (turn 4), Self 1 can't pick up the key")
+  expect not screen.contains("PARADOX")
+}

@@ -47,8 +47,31 @@ pub type Tone = calm | warning | failure | success
 
 pub data Message { tone: Tone, text: Text }
 
+// Returns the message for the turn that's on the screen. `forecast` is how the loop would go on if
+// you stood still.
+pub fn message(gallery: Gallery, heist: Heist, forecast: Heist, turn: Size) -> Message {
+  if turn < heist.turn() {
+    ago = (heist.turn() - turn).with_noun("turn", "turns")
+    return Message { tone: :calm, text: "This was {ago} ago. Press r to rewind to here." }
+  }
+
+  if heist.status is :playing and forecast.status is :paradox(coming) {
+    reason = paradox(coming, heist.now().you())
+    return Message {
+      tone: :warning,
+      text: "If you stand still until {time(gallery, coming.turn)}, {reason}.",
+    }
+  }
+
+  if turn > heist.turn() {
+    return Message { tone: :calm, text: "This is what will happen if you stand still." }
+  }
+
+  status(gallery, heist)
+}
+
 // Says how the attempt stands, and what the player can do about it.
-pub fn status(gallery: Gallery, heist: Heist) -> Message {
+fn status(gallery: Gallery, heist: Heist) -> Message {
   now = time(gallery, heist.turn())
   match heist.status {
     :playing => Message { tone: :calm, text: news(gallery, heist) }

@@ -18,8 +18,7 @@ pub data World {
 
 // Returns the gallery as it is when a loop begins.
 pub fn World.new(gallery: Gallery, self_count: Size) -> World {
-  entrance = gallery.plan.find(:entrance) else panic("every gallery has an entrance")
-  World { selves: List.filled(self_count, entrance) }
+  World { selves: List.filled(self_count, gallery.entrance()) }
 }
 
 pub fn World.you(self) -> Who { @selves.size - 1 }

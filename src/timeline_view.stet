@@ -1,0 +1,97 @@
+// Draws a timeline for each loop, with a mark for each turn.
+import extra/tui { Frame, Style }
+import ./deeds { Deed }
+import ./gallery { Gallery }
+import ./game { Game }
+import ./grid { Cell, Direction }
+import ./heist { Heist }
+import ./palette
+import ./words
+import ./world { Who }
+
+const label_columns = 9
+const turns_per_minute = 12
+
+// Draws a row for each of the gallery's loops, below a ruler if there's a row to spare.
+pub fn draw(edit area: Frame, game: Game, forecast: Heist) {
+  gallery = game.attempt.gallery
+  scale = Scale { turns: gallery.turns, columns: area.columns - label_columns - 2 }
+  top = area.rows - gallery.loops
+  if top > 0 { draw_ruler(edit area, scale, gallery, game.shown_turn()) }
+
+  you = forecast.now().you()
+  for who in 0..gallery.loops {
+    if who > you {
+      area.put(1, top + who, "Spare", Style { dim: true })
+      dashes = "╌".repeat(scale.column(gallery.turns) - scale.column(0))
+      area.put(scale.column(0), top + who, "│{dashes}", Style { dim: true })
+      continue
+    }
+
+    done = if who == you { game.attempt.heist.deeds } else { forecast.pasts[who] }
+    name = if who == you { "You" } else { words.earlier_self(who) }
+    style = Style { color: if who == you { :usual } else { palette.of_self(who, you) } }
+    area.put(1, top + who, name, Style { ..style, bold: true })
+    for turn, mark in marks(gallery, done) {
+      is_cursor = turn == game.shown_turn()
+      look = Style { ..style, reverse: is_cursor, dim: turn > game.shown_turn() }
+      area.put(scale.column(turn), top + who, mark, look)
+    }
+  }
+
+  if in_trouble(forecast) is some(who) {
+    style = Style { color: palette.paper, background: palette.alarm, bold: true }
+    area.put(scale.column(forecast.turn()), top + who, "X", style)
+  }
+}
+
+// Spreads a loop's turns evenly over the columns.
+data Scale { turns: Int, columns: Int }
+
+fn Scale.column(self, turn: Int) -> Int { label_columns + turn * (@columns / @turns) }
+
+fn draw_ruler(edit area: Frame, scale: Scale, gallery: Gallery, cursor: Size) {
+  for turn in 0..=gallery.turns {
+    if (gallery.turns - turn) % turns_per_minute != 0 { continue }
+    minute = words.clock(gallery, turn).first_bytes(5)
+    area.put(scale.column(turn) - minute.size, 0, "{minute}╷", Style { dim: true })
+  }
+
+  area.put(scale.column(cursor), 0, "▼", Style { bold: true })
+}
+
+// Returns a mark for the start of the loop, and one for each turn until midnight.
+fn marks(gallery: Gallery, done: [Deed]) -> List<Text> {
+  var at = gallery.entrance(), row: List<Text> = ["│"]
+  for deed in done {
+    at = deed.destination(at)
+    row.push(mark(gallery, deed, at))
+  }
+
+  row.grow_to(gallery.turns + 1, " ")
+  row
+}
+
+fn mark(gallery: Gallery, deed: Deed, at: Cell) -> Text {
+  match deed {
+    :pick_up(_, :key) => "k"
+    :pick_up(_, :prize) => "$"
+    _ if gallery.plan.tile(at) is :switch(circuit) => words.letter(circuit)
+    :walk(direction) => arrow(direction)
+    :wait => "·"
+  }
+}
+
+table arrow(direction: Direction) -> Str {
+  :north => "↑"
+  :east  => "→"
+  :south => "↓"
+  :west  => "←"
+}
+
+fn in_trouble(heist: Heist) -> Who? {
+  match heist.status {
+    :paradox(paradox) => paradox.who
+    :playing | :midnight | :out_of_time | :won => none
+  }
+}
