@@ -5,23 +5,24 @@ import ./plan { Circuit, Item, Plan }
 import ./world { Who, World }
 
 // What the player asks for.
-pub type Action = wait | step(Direction)
+pub type Action = wait | whistle | step(Direction)
 
 // What a self did, which is what it has to do again in every later loop.
-pub type Deed = wait | walk(Direction) | pick_up(Direction, Item)
+pub type Deed = wait | whistle | walk(Direction) | pick_up(Direction, Item)
 
 pub type Obstacle = wall | shut_door(Circuit) | locked_door | item_gone(Item, holder: Who)
 
 // Returns the cell where a self that's at `from` would be after this deed.
 pub fn Deed.destination(self, from: Cell) -> Cell {
   match self {
-    :wait => from
+    :wait | :whistle => from
     :walk(direction) | :pick_up(direction, _) => from.next(direction)
   }
 }
 
 // Returns the deed that an action amounts to, though something may stop it.
 pub fn intended(plan: Plan, world: World, who: Who, action: Action) -> Deed {
+  if action is :whistle { return :whistle }
   :step(direction) = action else return :wait
   to = world.selves[who].next(direction)
   if plan.tile(to) is :stand(item) and world.holder(item) is none {
@@ -35,7 +36,7 @@ pub fn intended(plan: Plan, world: World, who: Who, action: Action) -> Deed {
 pub fn obstacle(plan: Plan, world: World, who: Who, deed: Deed) -> Obstacle? {
   to = deed.destination(world.selves[who])
   match deed {
-    :wait => none
+    :wait | :whistle => none
     :walk(_) => barrier(plan, world, who, to)
     :pick_up(_, item) => {
       if world.holder(item) is some(holder) { return :item_gone(item, holder) }
@@ -60,6 +61,7 @@ pub fn perform(plan: Plan, edit world: World, who: Who, deed: Deed) {
   if plan.tile(to) is :locked_door { world.open_doors.push_unique(to) }
   match deed {
     :wait | :walk(_) => {}
+    :whistle => world.whistles.push(to)
     :pick_up(_, :key) => world.key_holder = who
     :pick_up(_, :prize) => world.prize_holder = who
   }

@@ -2,10 +2,13 @@
 import extra/tui { Color, Frame }
 import ./board { Board, Sprite }
 import ./gallery { Gallery }
-import ./grid { Cell }
+import ./grid { Cell, Direction }
+import ./guards { Guard }
 import ./heist { Status }
 import ./palette
 import ./plan { Circuit, Item, Plan }
+import ./security
+import ./turns { Paradox }
 import ./words
 import ./world { Who, World }
 
@@ -15,13 +18,29 @@ pub fn draw(edit area: Frame, gallery: Gallery, world: World, status: Status) {
   for at in plan.cells {
     floor = if (at.x + at.y) % 2 == 0 { palette.light_floor } else { palette.dark_floor }
     board.fill(at, " ", palette.faint, floor)
+    if world.whistles.any(whistle => whistle.distance(at) <= guards.earshot) {
+      board.stamp(at, Sprite { top: "", bottom: " ♪" }, palette.faint)
+    }
   }
 
-  if status is :paradox(paradox) {
-    board.fill(paradox.deed.destination(paradox.at), "!", palette.paper, palette.alarm)
+  for guard in world.guards {
+    for at in security.sight_line(gallery.plan, world, guard.pose) {
+      board.fill(at, "·", palette.gold, palette.torchlight)
+    }
+  }
+
+  for guard in world.guards {
+    if guard.errand is :heading_for(noise) {
+      board.stamp(noise, Sprite { top: "", bottom: " ?? " }, palette.gold)
+    }
+  }
+
+  if status is :paradox(Paradox { at, cause: :stopped(deed, _), .. }) {
+    board.fill(deed.destination(at), "!", palette.paper, palette.alarm)
   }
 
   for at in plan.cells { draw_tile(edit board, gallery.plan, world, at) }
+  for index, guard in world.guards { draw_guard(edit board, gallery.guards[index].name, guard) }
   for who in 0..world.selves.size { draw_self(edit board, world, who, status) }
   board.show(edit area)
 }
@@ -34,6 +53,7 @@ fn draw_tile(edit board: Board, plan: Plan, world: World, at: Cell) {
     :statue => board.stamp(at, Sprite { top: " ▟▙ ", bottom: "▄██▄" }, palette.faint)
     :entrance => draw_shelter(edit board, at, " IN ")
     :exit => draw_shelter(edit board, at, "EXIT")
+    :curtain => draw_shelter(edit board, at, "HIDE")
     :switch(circuit) => {
       sprite = Sprite { top: "╭──╮", bottom: "╰{tag(circuit)}╯" }
       board.stamp(at, sprite, palette.of_circuit(circuit))
@@ -59,6 +79,21 @@ fn draw_door(edit board: Board, at: Cell, is_open: Bool, label: Str, color: Colo
   board.stamp(at, Sprite { top: "", bottom: "▒{label}▒" }, palette.ink)
 }
 
+fn draw_guard(edit board: Board, name: Str, guard: Guard) {
+  pose = guard.pose
+  board.fill(pose.at, " ", palette.paper, palette.uniform)
+  eyes = if pose.is_dozing { "zZ" } else { gaze(pose.facing) }
+  bottom = if guard.errand is :heading_for(_) | :searching(_) { "?{eyes}?" } else { "[{eyes}]" }
+  board.stamp(pose.at, Sprite { top: name.first_bytes(4), bottom }, palette.paper)
+}
+
+table gaze(facing: Direction) -> Str {
+  :north => "▲▲"
+  :east  => "►►"
+  :south => "▼▼"
+  :west  => "◄◄"
+}
+
 // Selves that share a cell are drawn as one figure, which lists them all.
 fn draw_self(edit board: Board, world: World, who: Who, status: Status) {
   at = world.selves[who]
@@ -66,7 +101,7 @@ fn draw_self(edit board: Board, world: World, who: Who, status: Status) {
   for other, place in world.selves {
     if place != at { continue }
     label.add(if other == world.you() { "@" } else { "{other + 1}" })
-    if status is :paradox(paradox) and paradox.who == other { is_in_trouble = true }
+    if status.victim(world.you()) == other { is_in_trouble = true }
   }
 
   if is_held_at(world, :prize, at) { label.add("$") }

@@ -2,6 +2,7 @@
 import ./grid { Cell }
 import ./moves { Move }
 import ./plan { Plan }
+import ./rounds { Round }
 
 pub data Gallery {
   title: Text,
@@ -9,6 +10,7 @@ pub data Gallery {
   loops: Size,
   turns: Size,
   plan: Plan,
+  guards: List<Round> = [],
   solution: List<Move> = [],
 } where loops >= 1 and turns >= 1
 

@@ -21,6 +21,7 @@ const move_keys: List<(Key, Move)> = [
   (:char('h'), :act(:step(:west))),
   (:char(' '), :act(:wait)),
   (:char('.'), :act(:wait)),
+  (:char('w'), :act(:whistle)),
   (:enter, :loop_back),
 ]
 
@@ -43,6 +44,7 @@ pub fn play(edit game: Game, rows: Size) {
     key_row([
       ("←↑↓→", "move"),
       ("Space", "wait"),
+      ("w", "whistle"),
       ("Enter", "loop"),
       ("u", "undo"),
       ("[ ]", "scrub"),

@@ -2,14 +2,16 @@
 import ./deeds { Action, Deed, Obstacle }
 import ./gallery { Gallery }
 import ./moves { Move }
+import ./security { Catcher }
 import ./turns { Paradox }
-import ./world { World }
+import ./world { Who, World }
 
 pub type Status =
   | playing
   | midnight  // This loop is over, and there's another.
   | out_of_time
   | paradox(Paradox)
+  | caught(Catcher)
   | won
 
 pub type Heist {
@@ -89,6 +91,8 @@ fn Heist.take_turn(edit self, gallery: Gallery, action: Action) {
   @bump = report.bump
   @status = if report.paradox is some(paradox) {
     :paradox(paradox)
+  } else if security.catcher(gallery, next, next.selves[next.you()]) is some(catcher) {
+    :caught(catcher)
   } else if @turn() < gallery.turns {
     :playing
   } else if next.has_escaped(gallery.plan) {
@@ -100,4 +104,13 @@ fn Heist.take_turn(edit self, gallery: Gallery, action: Action) {
   }
 
   @frames.push(next)
+}
+
+// Returns the self that's been caught, or can't go on.
+pub fn Status.victim(self, you: Who) -> Who? {
+  match self {
+    :paradox(paradox) => paradox.who
+    :caught(_) => you
+    :playing | :midnight | :out_of_time | :won => none
+  }
 }

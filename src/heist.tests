@@ -38,7 +38,8 @@ test "there are only so many loops" {
 
 test "escaping doesn't outrun a paradox" {
   heist = after(room(["S$E"]), ".....>/>>")
-  expect heist.status is :paradox(Paradox { who: 0, turn: 6, cause: :item_gone(:prize, 1), .. })
+  expect heist.status
+    is :paradox(Paradox { who: 0, turn: 6, cause: :stopped(_, :item_gone(:prize, 1)), .. })
 }
 
 test "nor does looping back, and nothing happens after one" {

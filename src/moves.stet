@@ -10,6 +10,7 @@ table symbol_for(move: Move) -> u8 {
   :act(:step(:south)) => 'v'
   :act(:step(:west))  => '<'
   :act(:wait)         => '.'
+  :act(:whistle)      => 'w'
   :loop_back          => '/'
 }
 
@@ -19,6 +20,7 @@ table move_for(symbol: u8) -> Move? {
   'v'  => :act(:step(:south))
   '<'  => :act(:step(:west))
   '.'  => :act(:wait)
+  'w'  => :act(:whistle)
   '/'  => :loop_back
   else => none
 }

@@ -1,9 +1,11 @@
 // The museum's galleries, in the order that they're played. See plan.stet for the symbols.
 import ./gallery { Gallery }
+import ./grid { cell }
 import ./moves
 import ./plan { Plan }
+import ./rounds { Round }
 
-pub const galleries: List<Gallery> = [cloakroom]
+pub const galleries: List<Gallery> = [cloakroom, portraits, armor]
 
 const cloakroom = Gallery {
   title: "The Cloakroom",
@@ -19,4 +21,41 @@ const cloakroom = Gallery {
     ###......#.........
     """),
   solution: moves.literal(">>^^>>/>>>>>>>>>>>>>>>>>"),
+}
+
+const portraits = Gallery {
+  title: "The Portrait Gallery",
+  loops: 2,
+  turns: 48,
+  plan: Plan("""
+    #####h###h###......
+    ............K...a..
+    .k..oo.ooo..#......
+    ............#######
+    ....oo.ooo..#...$..
+    ..S.........A......
+    ######h######.....E
+    """),
+  guards: [
+    Round("Otto", cell(10, 1), "<<<<<<<vv>>>>>>>^^"),
+    Round("Nell", cell(18, 4), "W..zzzzz"),
+  ],
+  solution: moves.literal("..^^^<>^>>>>>>>>>>>>>>/.............>>>>>>>>>>>>>>^>v>v"),
+}
+
+const armor = Gallery {
+  title: "The Hall of Armor",
+  loops: 3,
+  turns: 48,
+  plan: Plan("""
+    ########h.....#o..o
+    #####.....o.o.#....
+    #####.#.......#.$..
+    #####.#########....
+    ###S..........A...E
+    #####.#########....
+    ##a...#########o..o
+    """),
+  guards: [Round("Bram", cell(12, 4), "W")],
+  solution: moves.literal(">>vv<<</>>^^^>>>>w<^/>>v...............^>>>>>>>>>>>^^>>vv"),
 }

@@ -12,6 +12,8 @@ pub const wall = Color.numbered(60)
 pub const light_floor = Color.numbered(235)
 pub const dark_floor = Color.numbered(234)
 pub const alarm = Color.numbered(196)
+pub const uniform = Color.numbered(124)
+pub const torchlight = Color.numbered(94)
 pub const shelter = Color.numbered(22)
 
 pub table of_circuit(circuit: Circuit) -> Color {

@@ -16,12 +16,14 @@ pub type Tile =
   | floor
   | entrance
   | exit
+  | curtain
   | switch(Circuit)
   | door(Circuit)
   | locked_door
   | stand(Item)
 
-pub type Plan { tiles: List<Tile> } where tiles.size == width * height
+pub type Plan { tiles: List<Tile>, pub readonly doors: List<Cell> }
+  where tiles.size == width * height
 
 table tile_for(symbol: u8) -> Tile? {
   '#'  => :wall
@@ -29,6 +31,7 @@ table tile_for(symbol: u8) -> Tile? {
   '.'  => :floor
   'S'  => :entrance
   'E'  => :exit
+  'h'  => :curtain
   'a'  => :switch(:a)
   'b'  => :switch(:b)
   'c'  => :switch(:c)
@@ -52,14 +55,17 @@ pub fn Plan.new(drawing: Str) -> Plan {
     }
   }
 
-  Plan { tiles }
+  Plan { doors: cells.filter(at => tiles[index(at)] is :door(_) | :locked_door), tiles }
 }
 
 // Every cell inside the outer wall, in reading order.
 pub const cells: List<Cell> = List.filled_by(width * height, i => cell(i % width, i / width))
 
+// Returns a cell's place in `cells`.
+pub fn index(at: Cell) -> Int { at.y * width + at.x }
+
 pub fn Plan.tile(self, at: Cell) -> Tile {
-  if 0 <= at.x < width and 0 <= at.y < height { @tiles[at.y * width + at.x] } else { :wall }
+  if 0 <= at.x < width and 0 <= at.y < height { @tiles[index(at)] } else { :wall }
 }
 
 pub fn Plan.find(self, tile: Tile) -> Cell? { cells.first_where(at => @tile(at) == tile) }

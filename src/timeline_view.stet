@@ -7,7 +7,6 @@ import ./grid { Cell, Direction }
 import ./heist { Heist }
 import ./palette
 import ./words
-import ./world { Who }
 
 const label_columns = 9
 const turns_per_minute = 12
@@ -39,7 +38,7 @@ pub fn draw(edit area: Frame, game: Game, forecast: Heist) {
     }
   }
 
-  if in_trouble(forecast) is some(who) {
+  if forecast.status.victim(you) is some(who) {
     style = Style { color: palette.paper, background: palette.alarm, bold: true }
     area.put(scale.column(forecast.turn()), top + who, "X", style)
   }
@@ -74,6 +73,7 @@ fn marks(gallery: Gallery, done: [Deed]) -> List<Text> {
 
 fn mark(gallery: Gallery, deed: Deed, at: Cell) -> Text {
   match deed {
+    :whistle => "♪"
     :pick_up(_, :key) => "k"
     :pick_up(_, :prize) => "$"
     _ if gallery.plan.tile(at) is :switch(circuit) => words.letter(circuit)
@@ -87,11 +87,4 @@ table arrow(direction: Direction) -> Str {
   :east  => "→"
   :south => "↓"
   :west  => "←"
-}
-
-fn in_trouble(heist: Heist) -> Who? {
-  match heist.status {
-    :paradox(paradox) => paradox.who
-    :playing | :midnight | :out_of_time | :won => none
-  }
 }

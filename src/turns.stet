@@ -2,11 +2,15 @@
 import ./deeds { Action, Deed, Obstacle }
 import ./gallery { Gallery }
 import ./grid { Cell }
+import ./guards
 import ./plan { Plan }
+import ./security { Catcher }
 import ./world { Who, World }
 
-// An earlier self, standing at `at`, can't repeat the deed that it did in this turn.
-pub data Paradox { who: Who, turn: Size, at: Cell, deed: Deed, cause: Obstacle }
+pub type Cause = stopped(Deed, Obstacle) | caught(Catcher)
+
+// An earlier self, standing at `at`, can't get through this turn as it once did.
+pub data Paradox { who: Who, turn: Size, at: Cell, cause: Cause }
 
 pub data Report {
   // What you did. If something stopped you, you waited, and `bump` is what it was.
@@ -23,6 +27,7 @@ pub fn play(gallery: Gallery, edit world: World, script: [Deed], action: Action)
   require script.size == world.selves.size - 1
 
   world.turn += 1
+  world.whistles.clear()
   var held_up = List<Who>()
   for who, deed in script {
     if not attempt(gallery.plan, edit world, who, deed) { held_up.push(who) }
@@ -35,8 +40,31 @@ pub fn play(gallery: Gallery, edit world: World, script: [Deed], action: Action)
   deeds.perform(gallery.plan, edit world, you, deed)
 
   paradox = catch_up(gallery.plan, edit world, script, held_up)
-  if paradox is none { world.move_doors(gallery.plan) }
-  Report { deed, bump, paradox }
+  if paradox is not none { return Report { deed, bump, paradox } }
+
+  move_museum(gallery, edit world)
+  Report { deed, bump, paradox: first_caught(gallery, world) }
+}
+
+fn move_museum(gallery: Gallery, edit world: World) {
+  for index, round in gallery.guards {
+    world.guards[index] = guards.moved(gallery.plan, world, round, world.guards[index])
+  }
+
+  world.move_doors(gallery.plan)
+  world.guards = world.guards.map(guard => guards.alerted(guard, world.whistles))
+}
+
+// Returns the paradox of the earliest self that's caught, if one of your earlier selves is.
+fn first_caught(gallery: Gallery, world: World) -> Paradox? {
+  for who in 0..world.you() {
+    at = world.selves[who]
+    if security.catcher(gallery, world, at) is some(catcher) {
+      return Paradox { who, turn: world.turn, at, cause: :caught(catcher) }
+    }
+  }
+
+  none
 }
 
 // Does the deed if nothing stops it, and returns whether it was done.
@@ -60,8 +88,10 @@ fn catch_up(plan: Plan, edit world: World, script: [Deed], take held_up: List<Wh
         who: earliest,
         turn: world.turn,
         at: world.selves[earliest],
-        deed: script[earliest],
-        cause: cause else panic("a self that isn't free has an obstacle"),
+        cause: :stopped(
+          script[earliest],
+          cause else panic("a self that isn't free has an obstacle"),
+        ),
       }
     }
   }

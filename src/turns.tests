@@ -43,8 +43,7 @@ test "it's a paradox if you take the key first" {
     who: 0,
     turn: 2,
     at: cell(0, 0),
-    deed: :pick_up(:east, :key),
-    cause: :item_gone(:key, 1),
+    cause: :stopped(:pick_up(:east, :key), :item_gone(:key, 1)),
   }
 }
 

@@ -64,3 +64,7 @@ test "a paradox that's coming is marked on its self's timeline" {
   expect screen.contains("If you stand still until 11:58:20 (turn 4), Self 1 can't pick up the key")
   expect not screen.contains("PARADOX")
 }
+
+test "guards are drawn with their sight lines" {
+  expect screen_after(museum.galleries[1], " ").contains("·".repeat(20) + "Otto")
+}

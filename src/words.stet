@@ -3,8 +3,9 @@ import ./deeds { Deed, Obstacle }
 import ./gallery { Gallery }
 import ./heist { Heist }
 import ./plan { Circuit, Item }
+import ./security { Catcher }
 import ./turns { Paradox }
-import ./world { Who }
+import ./world { Who, World }
 
 const seconds_per_turn = 5
 
@@ -21,13 +22,24 @@ pub fn letter(circuit: Circuit) -> Text { circuit.name.upper_ascii() }
 pub fn earlier_self(who: Who) -> Text { "Self {who + 1}" }
 
 // Says who can't do what, and why.
-pub fn paradox(paradox: Paradox, you: Who) -> Text {
-  "{earlier_self(paradox.who)} can't {deed(paradox.deed)}, because {obstacle(paradox.cause, you)}"
+fn paradox(gallery: Gallery, broken: Paradox, you: Who) -> Text {
+  name = earlier_self(broken.who)
+  match broken.cause {
+    :stopped(done, cause) => "{name} can't {deed(done)}, because {obstacle(cause, you)}"
+    :caught(by) => "{name} is caught by {catcher(gallery, by)}, which never happened"
+  }
+}
+
+fn catcher(gallery: Gallery, by: Catcher) -> Text {
+  match by {
+    :guard(index) => gallery.guards[index].name
+  }
 }
 
 fn deed(done: Deed) -> Text {
   match done {
     :wait => "wait"
+    :whistle => "whistle"
     :walk(direction) => "walk {direction.name}"
     :pick_up(_, item) => "pick up the {item.name}"
   }
@@ -56,10 +68,17 @@ pub fn message(gallery: Gallery, heist: Heist, forecast: Heist, turn: Size) -> M
   }
 
   if heist.status is :playing and forecast.status is :paradox(coming) {
-    reason = paradox(coming, heist.now().you())
+    reason = paradox(gallery, coming, heist.now().you())
     return Message {
       tone: :warning,
       text: "If you stand still until {time(gallery, coming.turn)}, {reason}.",
+    }
+  }
+
+  if turn > heist.turn() and turn == forecast.turn() and forecast.status is :caught(by) {
+    return Message {
+      tone: :warning,
+      text: "If you stand still, {catcher(gallery, by)} catches you here.",
     }
   }
 
@@ -77,7 +96,8 @@ fn status(gallery: Gallery, heist: Heist) -> Message {
     :playing => Message { tone: :calm, text: news(gallery, heist) }
     :midnight => Message { tone: :warning, text: "Midnight strikes. Press Enter to loop back." }
     :out_of_time => ended("Midnight strikes, and the watch has no loops left.")
-    :paradox(broken) => ended("PARADOX at {now}: {paradox(broken, heist.now().you())}.")
+    :paradox(broken) => ended("PARADOX at {now}: {paradox(gallery, broken, heist.now().you())}.")
+    :caught(by) => ended("CAUGHT by {catcher(gallery, by)} at {now}.")
     :won => Message { tone: :success, text: "You're out, and history holds." }
   }
 }
@@ -90,6 +110,7 @@ fn news(gallery: Gallery, heist: Heist) -> Text {
   you = heist.now().you()
   if heist.bump is some(cause) { return "You lose a turn, because {obstacle(cause, you)}." }
   if heist.deeds.last() is some(:pick_up(_, item)) { return picked_up(item) }
+  if commotion(gallery, heist.now()) is some(text) { return text }
   if heist.turn() == 0 and you > 0 {
     return "The watch spins back. {earlier_self(you - 1)} is about to do all that you just did."
   }
@@ -100,6 +121,20 @@ fn news(gallery: Gallery, heist: Heist) -> Text {
   }
 
   if heist.now().prize_holder == you { "Get to the exit." } else { "Take the prize to the exit." }
+}
+
+// Says who's coming to look, if there has just been a noise.
+fn commotion(gallery: Gallery, world: World) -> Text? {
+  if world.whistles.is_empty() { return none }
+  var names = List<Text>()
+  for index, guard in world.guards {
+    if guard.errand is :heading_for(noise) and world.whistles.has(noise) {
+      names.push(gallery.guards[index].name)
+    }
+  }
+
+  if names.is_empty() { return "A whistle echoes, and nobody hears it." }
+  "A whistle! {names.join(" and ")} will come to look."
 }
 
 table picked_up(item: Item) -> Str {
