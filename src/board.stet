@@ -55,6 +55,15 @@ pub fn Board.stamp(edit self, at: Cell, sprite: Sprite, color: Color) {
   @put(at, column, row, sprite.bottom, color)
 }
 
+// Draws a line through the middle of a cell, from side to side if it's level.
+pub fn Board.rule(edit self, at: Cell, is_level: Bool, character: Str, color: Color) {
+  if is_level {
+    return @put(at, 0, @cell_rows / 2, character.repeat(@cell_columns), color)
+  }
+
+  for row in 0..@cell_rows { @put(at, @cell_columns / 2, row, character, color) }
+}
+
 fn Board.put(edit self, at: Cell, column: Int, row: Int, text: Str, color: Color) {
   background = @backgrounds.get(at) else panic("a cell is filled before it's drawn on")
   @frame.put(

@@ -1,6 +1,7 @@
 // Draws the floor plan, and everyone on it.
 import extra/tui { Color, Frame }
 import ./board { Board, Sprite }
+import ./devices { Laser }
 import ./gallery { Gallery }
 import ./grid { Cell, Direction }
 import ./guards { Guard }
@@ -12,37 +13,69 @@ import ./turns { Paradox }
 import ./words
 import ./world { Who, World }
 
-// `status` is how the attempt stands at the moment that `world` shows.
+// `status` is how the attempt stands at the moment that `world` shows. Each layer is drawn over the
+// ones before it.
 pub fn draw(edit area: Frame, gallery: Gallery, world: World, status: Status) {
   var board = Board(area.columns, area.rows)
-  for at in plan.cells {
-    floor = if (at.x + at.y) % 2 == 0 { palette.light_floor } else { palette.dark_floor }
-    board.fill(at, " ", palette.faint, floor)
-    if world.whistles.any(whistle => whistle.distance(at) <= guards.earshot) {
-      board.stamp(at, Sprite { top: "", bottom: " ♪" }, palette.faint)
-    }
-  }
-
-  for guard in world.guards {
-    for at in security.sight_line(gallery.plan, world, guard.pose) {
-      board.fill(at, "·", palette.gold, palette.torchlight)
-    }
-  }
-
-  for guard in world.guards {
-    if guard.errand is :heading_for(noise) {
-      board.stamp(noise, Sprite { top: "", bottom: " ?? " }, palette.gold)
-    }
-  }
-
+  for at in plan.cells { draw_floor(edit board, world, at) }
+  for guard in world.guards { draw_attention(edit board, gallery.plan, world, guard) }
+  for laser in gallery.lasers { draw_beam(edit board, gallery.plan, world, laser) }
   if status is :paradox(Paradox { at, cause: :stopped(deed, _), .. }) {
     board.fill(deed.destination(at), "!", palette.paper, palette.alarm)
   }
 
   for at in plan.cells { draw_tile(edit board, gallery.plan, world, at) }
+  for laser in gallery.lasers { draw_emitter(edit board, laser) }
   for index, guard in world.guards { draw_guard(edit board, gallery.guards[index].name, guard) }
   for who in 0..world.selves.size { draw_self(edit board, world, who, status) }
   board.show(edit area)
+}
+
+fn draw_floor(edit board: Board, world: World, at: Cell) {
+  floor = if (at.x + at.y) % 2 == 0 { palette.light_floor } else { palette.dark_floor }
+  board.fill(at, " ", palette.faint, floor)
+  if world.whistles.any(whistle => whistle.distance(at) <= guards.earshot) {
+    board.stamp(at, Sprite { top: "", bottom: " ♪" }, palette.faint)
+  }
+}
+
+// Shows what a guard sees, and where they're going.
+fn draw_attention(edit board: Board, plan: Plan, world: World, guard: Guard) {
+  for at in security.sight_line(plan, world, guard.pose) {
+    board.fill(at, "·", palette.gold, palette.torchlight)
+  }
+
+  if guard.errand is :heading_for(noise) {
+    board.stamp(noise, Sprite { top: "", bottom: " ?? " }, palette.gold)
+  }
+}
+
+// A beam that's off leaves a faint track, to show where it will be.
+fn draw_beam(edit board: Board, plan: Plan, world: World, laser: Laser) {
+  is_on = security.is_on(plan, world, laser)
+  is_level = laser.facing.dy == 0
+  for at in security.beam(plan, world, laser) {
+    if is_on { board.fill(at, " ", palette.beam, palette.beam_glow) }
+    color = if is_on { palette.beam } else { palette.faint }
+    board.rule(at, is_level, beam_character(is_on, is_level), color)
+  }
+}
+
+table beam_character(is_on: Bool, is_level: Bool) -> Str {
+  true  | true  => "═"
+  true  | false => "║"
+  false | true  => "┄"
+  false | false => "┆"
+}
+
+fn draw_emitter(edit board: Board, laser: Laser) {
+  (label, color) = match laser.cut_by {
+    some(circuit) => (tag(circuit), palette.of_circuit(circuit))
+    none => ("**", palette.beam)
+  }
+
+  board.fill(laser.at, " ", color, palette.ink)
+  board.stamp(laser.at, Sprite { top: " {gaze(laser.facing)} ", bottom: "[{label}]" }, color)
 }
 
 fn draw_tile(edit board: Board, plan: Plan, world: World, at: Cell) {

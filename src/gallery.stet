@@ -1,4 +1,5 @@
 // What a designer decides about a gallery.
+import ./devices { Laser }
 import ./grid { Cell }
 import ./moves { Move }
 import ./plan { Plan }
@@ -11,6 +12,7 @@ pub data Gallery {
   turns: Size,
   plan: Plan,
   guards: List<Round> = [],
+  lasers: List<Laser> = [],
   solution: List<Move> = [],
 } where loops >= 1 and turns >= 1
 

@@ -1,11 +1,12 @@
 // The museum's galleries, in the order that they're played. See plan.stet for the symbols.
+import ./devices { Laser }
 import ./gallery { Gallery }
 import ./grid { cell }
 import ./moves
 import ./plan { Plan }
 import ./rounds { Round }
 
-pub const galleries: List<Gallery> = [cloakroom, portraits, armor]
+pub const galleries: List<Gallery> = [cloakroom, portraits, armor, gems]
 
 const cloakroom = Gallery {
   title: "The Cloakroom",
@@ -58,4 +59,28 @@ const armor = Gallery {
     """),
   guards: [Round("Bram", cell(12, 4), "W")],
   solution: moves.literal(">>vv<<</>>^^^>>>>w<^/>>v...............^>>>>>>>>>>>^^>>vv"),
+}
+
+const gems = Gallery {
+  title: "The Gem Room",
+  loops: 2,
+  turns: 36,
+  plan: Plan("""
+    .a.################
+    ...#...............
+    ...#.o.o.o.........
+    .S............$...E
+    ...#.o.o.o.........
+    ...#...............
+    .b.################
+    """),
+  guards: [Round("Ines", cell(15, 1), "vvvv<<^^^^>>")],
+  lasers: [
+    Laser { at: cell(4, 0), facing: :south, rhythm: "**.." },
+    Laser { at: cell(6, 6), facing: :north, rhythm: "***." },
+    Laser { at: cell(8, 0), facing: :south, rhythm: "*.*" },
+    Laser { at: cell(11, 0), facing: :south, cut_by: :a },
+    Laser { at: cell(17, 6), facing: :north, cut_by: :b },
+  ],
+  solution: moves.literal("^^^............vvvvvv/>>>>..>>.>>..>>>>>>>>>"),
 }

@@ -14,6 +14,8 @@ pub const dark_floor = Color.numbered(234)
 pub const alarm = Color.numbered(196)
 pub const uniform = Color.numbered(124)
 pub const torchlight = Color.numbered(94)
+pub const beam = Color.numbered(201)
+pub const beam_glow = Color.numbered(53)
 pub const shelter = Color.numbered(22)
 
 pub table of_circuit(circuit: Circuit) -> Color {

@@ -5,7 +5,7 @@ import ./grid { Cell, cell }
 pub const width = 19
 pub const height = 7
 
-// A switch opens the doors that have its letter.
+// A switch opens the doors, and cuts the lasers, that have its letter.
 pub type Circuit = a | b | c
 
 pub type Item = key | prize

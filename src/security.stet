@@ -1,4 +1,5 @@
 // What the museum can see.
+import ./devices { Laser }
 import ./gallery { Gallery }
 import ./grid { Cell, Direction }
 import ./plan { Plan }
@@ -9,15 +10,30 @@ import ./world { World }
 const guard_range = 5
 
 // A guard is known by their place in the gallery's list.
-pub type Catcher = guard(Size)
+pub type Catcher = guard(Size) | laser
 
 // Returns who or what would catch a self that's standing at `at`.
 pub fn catcher(gallery: Gallery, world: World, at: Cell) -> Catcher? {
-  index = try world.guards.find_where(guard => {
-    guard.pose.at == at or sight_line(gallery.plan, world, guard.pose).has(at)
-  })
+  plan = gallery.plan
+  for index, guard in world.guards {
+    if guard.pose.at == at or sight_line(plan, world, guard.pose).has(at) { return :guard(index) }
+  }
 
-  :guard(index)
+  for laser in gallery.lasers {
+    if is_on(plan, world, laser) and beam(plan, world, laser).has(at) { return :laser }
+  }
+
+  none
+}
+
+pub fn is_on(plan: Plan, world: World, laser: Laser) -> Bool {
+  is_cut = laser.cut_by is some(circuit) and world.is_pressed(plan, circuit)
+  laser.is_due(world.turn) and not is_cut
+}
+
+// Returns the cells that a laser crosses when it's on.
+pub fn beam(floor_plan: Plan, world: World, laser: Laser) -> List<Cell> {
+  ray(floor_plan, world, laser.at, laser.facing, plan.width)
 }
 
 pub fn sight_line(plan: Plan, world: World, pose: Pose) -> List<Cell> {

@@ -33,6 +33,7 @@ fn paradox(gallery: Gallery, broken: Paradox, you: Who) -> Text {
 fn catcher(gallery: Gallery, by: Catcher) -> Text {
   match by {
     :guard(index) => gallery.guards[index].name
+    :laser => "a laser"
   }
 }
 

@@ -1,0 +1,31 @@
+import ./fixtures { after, room }
+import ./grid { cell }
+import ./turns { Paradox }
+
+// The beam runs down the third column.
+fn with_laser(rhythm: Str, cut_by: plan.Circuit? = none) -> Gallery {
+  laser = Laser { at: cell(2, 0), facing: :south, rhythm, cut_by }
+  Gallery { ..room(["###", "aS...", "....."]), lasers: [laser] }
+}
+
+test "a beam catches you, and runs as far as a wall" {
+  gallery = with_laser("*")
+  expect after(gallery, each(">", "v>")).status == :caught(:laser)
+  expect beam(gallery.plan, after(gallery, "").now(), gallery.lasers[0]) == [cell(2, 1), cell(2, 2)]
+}
+
+test "a beam that blinks can be crossed while it's off" {
+  expect after(with_laser("*."), ">>").status is :playing
+  expect after(with_laser("*."), each(".>", ">.")).status == :caught(:laser)
+}
+
+test "a beam is off only while its switch is pressed" {
+  gallery = with_laser("*", :a)
+  expect after(gallery, "</>..").status is :playing
+  expect after(gallery, "<.>/>..").status == :caught(:laser)
+}
+
+test "a paradox is told before your own capture" {
+  gallery = Gallery { ..room(["S..."]), guards: [rounds.Round("Otto", cell(3, 0), "E")] }
+  expect after(gallery, ">/>w.").status is :paradox(Paradox { who: 0, .. })
+}
