@@ -8,15 +8,22 @@ import ./world { Who, World }
 pub type Action = wait | whistle | step(Direction)
 
 // What a self did, which is what it has to do again in every later loop.
-pub type Deed = wait | whistle | walk(Direction) | pick_up(Direction, Item)
+pub type Deed = wait | whistle | walk(Direction) | push(Direction) | pick_up(Direction, Item)
 
-pub type Obstacle = wall | shut_door(Circuit) | locked_door | item_gone(Item, holder: Who)
+pub type Obstacle =
+  | wall
+  | shut_door(Circuit)
+  | locked_door
+  | item_gone(Item, holder: Who)
+  | crate_in_way
+  | crate_gone
+  | crate_stuck
 
 // Returns the cell where a self that's at `from` would be after this deed.
 pub fn Deed.destination(self, from: Cell) -> Cell {
   match self {
     :wait | :whistle => from
-    :walk(direction) | :pick_up(direction, _) => from.next(direction)
+    :walk(direction) | :push(direction) | :pick_up(direction, _) => from.next(direction)
   }
 }
 
@@ -25,6 +32,7 @@ pub fn intended(plan: Plan, world: World, who: Who, action: Action) -> Deed {
   if action is :whistle { return :whistle }
   :step(direction) = action else return :wait
   to = world.selves[who].next(direction)
+  if world.crates.has(to) { return :push(direction) }
   if plan.tile(to) is :stand(item) and world.holder(item) is none {
     return :pick_up(direction, item)
   }
@@ -38,6 +46,10 @@ pub fn obstacle(plan: Plan, world: World, who: Who, deed: Deed) -> Obstacle? {
   match deed {
     :wait | :whistle => none
     :walk(_) => barrier(plan, world, who, to)
+    :push(direction) => {
+      if not world.crates.has(to) { return :crate_gone }
+      if has_room_for_crate(plan, world, to.next(direction)) { none } else { :crate_stuck }
+    }
     :pick_up(_, item) => {
       if world.holder(item) is some(holder) { return :item_gone(item, holder) }
       barrier(plan, world, who, to)
@@ -50,8 +62,13 @@ fn barrier(plan: Plan, world: World, who: Who, at: Cell) -> Obstacle? {
     :wall | :statue => :wall
     :door(circuit) if not world.open_doors.has(at) => :shut_door(circuit)
     :locked_door if not world.open_doors.has(at) and world.key_holder != who => :locked_door
+    _ if world.crates.has(at) => :crate_in_way
     else => none
   }
+}
+
+fn has_room_for_crate(plan: Plan, world: World, at: Cell) -> Bool {
+  world.is_clear(plan, at) and not world.is_occupied(at) and plan.tile(at) is not :stand(_)
 }
 
 // Does a deed that nothing stops.
@@ -62,6 +79,9 @@ pub fn perform(plan: Plan, edit world: World, who: Who, deed: Deed) {
   match deed {
     :wait | :walk(_) => {}
     :whistle => world.whistles.push(to)
+    :push(direction) => {
+      world.crates = world.crates.map(crate => if crate == to { to.next(direction) } else { crate })
+    }
     :pick_up(_, :key) => world.key_holder = who
     :pick_up(_, :prize) => world.prize_holder = who
   }

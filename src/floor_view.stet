@@ -25,6 +25,7 @@ pub fn draw(edit area: Frame, gallery: Gallery, world: World, status: Status) {
   }
 
   for at in plan.cells { draw_tile(edit board, gallery.plan, world, at) }
+  for at in world.crates { draw_crate(edit board, gallery.plan, at) }
   for laser in gallery.lasers { draw_emitter(edit board, laser) }
   for index, guard in world.guards { draw_guard(edit board, gallery.guards[index].name, guard) }
   for who in 0..world.selves.size { draw_self(edit board, world, who, status) }
@@ -110,6 +111,12 @@ fn draw_door(edit board: Board, at: Cell, is_open: Bool, label: Str, color: Colo
 
   board.fill(at, "▒", palette.ink, color)
   board.stamp(at, Sprite { top: "", bottom: "▒{label}▒" }, palette.ink)
+}
+
+fn draw_crate(edit board: Board, plan: Plan, at: Cell) {
+  label = if plan.tile(at) is :switch(circuit) { tag(circuit) } else { "══" }
+  board.fill(at, " ", palette.ink, palette.wood)
+  board.stamp(at, Sprite { top: "╔══╗", bottom: "╚{label}╝" }, palette.ink)
 }
 
 fn draw_guard(edit board: Board, name: Str, guard: Guard) {

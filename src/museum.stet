@@ -6,7 +6,7 @@ import ./moves
 import ./plan { Plan }
 import ./rounds { Round }
 
-pub const galleries: List<Gallery> = [cloakroom, portraits, armor, gems]
+pub const galleries: List<Gallery> = [cloakroom, portraits, armor, gems, loading_dock]
 
 const cloakroom = Gallery {
   title: "The Cloakroom",
@@ -83,4 +83,25 @@ const gems = Gallery {
     Laser { at: cell(17, 6), facing: :north, cut_by: :b },
   ],
   solution: moves.literal("^^^............vvvvvv/>>>>..>>.>>..>>>>>>>>>"),
+}
+
+const loading_dock = Gallery {
+  title: "The Loading Dock",
+  loops: 2,
+  turns: 48,
+  plan: Plan("""
+    ################...
+    o...o.....b##.#..$.
+    ..x.........#.#.o..
+    S...........#.#....
+    ..............B.o..
+    oo.......o..#.#....
+    ###.....a...#.##E##
+    """),
+  guards: [Round("Gus", cell(17, 5), "^^<<vv>>N.zzz")],
+  lasers: [
+    Laser { at: cell(6, 0), facing: :south, cut_by: :a },
+    Laser { at: cell(13, 0), facing: :south, cut_by: :a },
+  ],
+  solution: moves.literal("^>>>>>v>>>vvv/...>>>>>>^<^>>>>v>>vv>>>>^^^>>vv<<vv>v"),
 }

@@ -22,13 +22,18 @@ pub type Tile =
   | locked_door
   | stand(Item)
 
-pub type Plan { tiles: List<Tile>, pub readonly doors: List<Cell> }
-  where tiles.size == width * height
+pub type Plan {
+  tiles: List<Tile>,
+  pub readonly doors: List<Cell>,
+  // Where the crates are when a loop begins.
+  pub readonly crates: List<Cell>,
+} where tiles.size == width * height
 
 table tile_for(symbol: u8) -> Tile? {
   '#'  => :wall
   'o'  => :statue
   '.'  => :floor
+  'x'  => :floor  // with a crate on it
   'S'  => :entrance
   'E'  => :exit
   'h'  => :curtain
@@ -47,15 +52,16 @@ table tile_for(symbol: u8) -> Tile? {
 // Reads a drawing that has a symbol for each tile. Plans are constants, so a mistake in one stops
 // the build.
 pub fn Plan.new(drawing: Str) -> Plan {
-  var tiles = List<Tile>()
+  var tiles = List<Tile>(), crates = List<Cell>()
   for row in drawing.lines() {
     if row.size != width { panic("this row of a plan has the wrong width: {row}") }
     for symbol in row.bytes {
+      if symbol == 'x' { crates.push(cells[tiles.size]) }
       tiles.push(tile_for(symbol) else panic("unknown symbol in {row}"))
     }
   }
 
-  Plan { doors: cells.filter(at => tiles[index(at)] is :door(_) | :locked_door), tiles }
+  Plan { doors: cells.filter(at => tiles[index(at)] is :door(_) | :locked_door), tiles, crates }
 }
 
 // Every cell inside the outer wall, in reading order.

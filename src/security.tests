@@ -29,3 +29,9 @@ test "a paradox is told before your own capture" {
   gallery = Gallery { ..room(["S..."]), guards: [rounds.Round("Otto", cell(3, 0), "E")] }
   expect after(gallery, ">/>w.").status is :paradox(Paradox { who: 0, .. })
 }
+
+test "a crate shields the cells behind it from a beam" {
+  gallery = Gallery { ..room(["###", "Sx..", "...."]), lasers: with_laser("*").lasers }
+  expect after(gallery, ">v>>").status is :playing
+  expect after(gallery, ">>").status == :caught(:laser)
+}

@@ -74,6 +74,7 @@ fn marks(gallery: Gallery, done: [Deed]) -> List<Text> {
 fn mark(gallery: Gallery, deed: Deed, at: Cell) -> Text {
   match deed {
     :whistle => "♪"
+    :push(_) => "■"
     :pick_up(_, :key) => "k"
     :pick_up(_, :prize) => "$"
     _ if gallery.plan.tile(at) is :switch(circuit) => words.letter(circuit)

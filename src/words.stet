@@ -42,6 +42,7 @@ fn deed(done: Deed) -> Text {
     :wait => "wait"
     :whistle => "whistle"
     :walk(direction) => "walk {direction.name}"
+    :push(direction) => "push the crate {direction.name}"
     :pick_up(_, item) => "pick up the {item.name}"
   }
 }
@@ -50,6 +51,9 @@ fn obstacle(cause: Obstacle, you: Who) -> Text {
   match cause {
     :wall => "the way is blocked"
     :shut_door(circuit) => "door {letter(circuit)} is shut"
+    :crate_in_way => "a crate is in the way"
+    :crate_gone => "the crate has been moved"
+    :crate_stuck => "there's no room behind the crate"
     :locked_door => "the door is locked, and needs the key"
     :item_gone(_, holder) =>
       "{if holder == you { "you" } else { earlier_self(holder) }} took it first"

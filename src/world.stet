@@ -12,6 +12,7 @@ pub data World {
   // Where each self is. They pass through one another.
   selves: List<Cell>,
   guards: List<Guard>,
+  crates: List<Cell>,
   // Where someone whistled in the turn that has just passed.
   whistles: List<Cell> = [],
   key_holder: Who? = none,
@@ -24,6 +25,7 @@ pub data World {
 pub fn World.new(gallery: Gallery, self_count: Size) -> World {
   World {
     selves: List.filled(self_count, gallery.entrance()),
+    crates: gallery.plan.crates,
     guards: gallery.guards.map(round => Guard { pose: round.poses[0] }),
   }
 }
@@ -38,12 +40,13 @@ pub fn World.holder(self, item: Item) -> Who? {
 }
 
 pub fn World.is_occupied(self, at: Cell) -> Bool {
-  @selves.has(at) or @guards.any(guard => guard.pose.at == at)
+  @selves.has(at) or @crates.has(at) or @guards.any(guard => guard.pose.at == at)
 }
 
 // Returns whether a guard can walk into this cell, and see into it. The entrance, the exit and
 // curtains are shelters, where they can do neither.
 pub fn World.is_clear(self, plan: Plan, at: Cell) -> Bool {
+  if @crates.has(at) { return false }
   match plan.tile(at) {
     :floor | :switch(_) | :stand(_) => true
     :door(_) | :locked_door => @open_doors.has(at)
@@ -53,6 +56,7 @@ pub fn World.is_clear(self, plan: Plan, at: Cell) -> Bool {
 
 pub fn World.is_pressed(self, plan: Plan, circuit: Circuit) -> Bool {
   @selves.any(at => plan.tile(at) == :switch(circuit))
+    or @crates.any(at => plan.tile(at) == :switch(circuit))
     or @guards.any(guard => plan.tile(guard.pose.at) == :switch(circuit))
 }
 
