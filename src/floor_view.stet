@@ -1,13 +1,14 @@
 // Draws the floor plan, and everyone on it.
 import extra/tui { Color, Frame }
 import ./board { Board, Sprite }
-import ./devices { Laser }
+import ./devices { Camera, Laser }
 import ./gallery { Gallery }
 import ./grid { Cell, Direction }
 import ./guards { Guard }
 import ./heist { Status }
 import ./palette
 import ./plan { Circuit, Item, Plan }
+import ./rounds { Round }
 import ./security
 import ./turns { Paradox }
 import ./words
@@ -18,6 +19,7 @@ import ./world { Who, World }
 pub fn draw(edit area: Frame, gallery: Gallery, world: World, status: Status) {
   var board = Board(area.columns, area.rows)
   for at in plan.cells { draw_floor(edit board, world, at) }
+  for camera in gallery.cameras { draw_camera_view(edit board, gallery.plan, world, camera) }
   for guard in world.guards { draw_attention(edit board, gallery.plan, world, guard) }
   for laser in gallery.lasers { draw_beam(edit board, gallery.plan, world, laser) }
   if status is :paradox(Paradox { at, cause: :stopped(deed, _), .. }) {
@@ -27,7 +29,8 @@ pub fn draw(edit area: Frame, gallery: Gallery, world: World, status: Status) {
   for at in plan.cells { draw_tile(edit board, gallery.plan, world, at) }
   for at in world.crates { draw_crate(edit board, gallery.plan, at) }
   for laser in gallery.lasers { draw_emitter(edit board, laser) }
-  for index, guard in world.guards { draw_guard(edit board, gallery.guards[index].name, guard) }
+  for camera in gallery.cameras { draw_camera(edit board, camera, world.turn) }
+  for index, guard in world.guards { draw_guard(edit board, gallery.guards[index], guard) }
   for who in 0..world.selves.size { draw_self(edit board, world, who, status) }
   board.show(edit area)
 }
@@ -38,6 +41,21 @@ fn draw_floor(edit board: Board, world: World, at: Cell) {
   if world.whistles.any(whistle => whistle.distance(at) <= guards.earshot) {
     board.stamp(at, Sprite { top: "", bottom: " ♪" }, palette.faint)
   }
+}
+
+fn draw_camera_view(edit board: Board, plan: Plan, world: World, camera: Camera) {
+  for at in security.camera_view(plan, world, camera) {
+    board.fill(at, "░", palette.lens, palette.lens_glow)
+  }
+}
+
+fn draw_camera(edit board: Board, camera: Camera, turn: Size) {
+  board.fill(camera.at, " ", palette.lens, palette.ink)
+  board.stamp(
+    camera.at,
+    Sprite { top: "CCTV", bottom: " {gaze(camera.facing(turn))} " },
+    palette.lens,
+  )
 }
 
 // Shows what a guard sees, and where they're going.
@@ -119,12 +137,16 @@ fn draw_crate(edit board: Board, plan: Plan, at: Cell) {
   board.stamp(at, Sprite { top: "╔══╗", bottom: "╚{label}╝" }, palette.ink)
 }
 
-fn draw_guard(edit board: Board, name: Str, guard: Guard) {
+fn draw_guard(edit board: Board, round: Round, guard: Guard) {
   pose = guard.pose
   board.fill(pose.at, " ", palette.paper, palette.uniform)
   eyes = if pose.is_dozing { "zZ" } else { gaze(pose.facing) }
-  bottom = if guard.errand is :heading_for(_) | :searching(_) { "?{eyes}?" } else { "[{eyes}]" }
-  board.stamp(pose.at, Sprite { top: name.first_bytes(4), bottom }, palette.paper)
+  bottom = match guard.errand {
+    :heading_for(_) | :searching(_) => "?{eyes}?"
+    :on_round | :returning => if round.wears_headphones { "d{eyes}b" } else { "[{eyes}]" }
+  }
+
+  board.stamp(pose.at, Sprite { top: round.name.first_bytes(4), bottom }, palette.paper)
 }
 
 table gaze(facing: Direction) -> Str {

@@ -1,5 +1,5 @@
 // What a designer decides about a gallery.
-import ./devices { Laser }
+import ./devices { Camera, Laser }
 import ./grid { Cell }
 import ./moves { Move }
 import ./plan { Plan }
@@ -13,6 +13,7 @@ pub data Gallery {
   plan: Plan,
   guards: List<Round> = [],
   lasers: List<Laser> = [],
+  cameras: List<Camera> = [],
   solution: List<Move> = [],
 } where loops >= 1 and turns >= 1
 

@@ -13,6 +13,10 @@ pub fn cell(x: Int, y: Int) -> Cell { Cell { x, y } }
 
 pub fn Cell.next(self, direction: Direction) -> Cell { cell(@x + direction.dx, @y + direction.dy) }
 
+pub fn Cell.along(self, direction: Direction, steps: Int) -> Cell {
+  cell(@x + direction.dx * steps, @y + direction.dy * steps)
+}
+
 // Returns how many steps apart two cells would be with nothing in the way.
 pub fn Cell.distance(self, other: Cell) -> Int { (@x - other.x).abs() + (@y - other.y).abs() }
 

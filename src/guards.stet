@@ -42,11 +42,13 @@ pub fn moved(plan: Plan, world: World, round: Round, guard: Guard) -> Guard {
   }
 }
 
-// Returns the guard as they are after this turn's noises. They go to the nearest that they hear.
-pub fn alerted(guard: Guard, whistles: [Cell]) -> Guard {
+// Returns the guard as they are after this turn's alarms. They go to the nearest place where a
+// camera saw someone, or else to the nearest whistle that they hear.
+pub fn alerted(round: Round, guard: Guard, whistles: [Cell], sightings: [Cell]) -> Guard {
   at = guard.pose.at
-  heard = whistles.filter(whistle => whistle.distance(at) <= earshot)
-  noise = heard.min_by(place => place.distance(at)) else return guard
+  heard = whistles.filter(whistle => whistle.distance(at) <= earshot and not round.wears_headphones)
+  alarms = if sightings.is_empty() { heard[..] } else { sightings }
+  noise = alarms.min_by(place => place.distance(at)) else return guard
   Guard { ..guard, pose: guard.pose.face(guard.pose.facing), errand: :heading_for(noise) }
 }
 

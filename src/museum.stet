@@ -1,12 +1,12 @@
 // The museum's galleries, in the order that they're played. See plan.stet for the symbols.
-import ./devices { Laser }
+import ./devices { Camera, Laser }
 import ./gallery { Gallery }
 import ./grid { cell }
 import ./moves
 import ./plan { Plan }
 import ./rounds { Round }
 
-pub const galleries: List<Gallery> = [cloakroom, portraits, armor, gems, loading_dock]
+pub const galleries: List<Gallery> = [cloakroom, portraits, armor, gems, loading_dock, tomb]
 
 const cloakroom = Gallery {
   title: "The Cloakroom",
@@ -104,4 +104,29 @@ const loading_dock = Gallery {
     Laser { at: cell(13, 0), facing: :south, cut_by: :a },
   ],
   solution: moves.literal("^>>>>>v>>>vvv/...>>>>>>^<^>>>>v>>vv>>>>^^^>>vv<<vv>v"),
+}
+
+const tomb = Gallery {
+  title: "The Egyptian Wing",
+  loops: 2,
+  turns: 36,
+  plan: Plan("""
+    #h#############....
+    #.......a...###.o$.
+    #...#.#####.###....
+    #####S........A.#..
+    #...#.#####.###....
+    #...........###.o..
+    #h#############...E
+    """),
+  guards: [
+    Round("Rudi", cell(13, 3), "W", wears_headphones: true),
+    Round("Nell", cell(18, 0), "Wzzzzzzz"),
+  ],
+  cameras: [
+    Camera { at: cell(0, 1), sweep: [:east] },
+    Camera { at: cell(0, 5), sweep: [:east] },
+    Camera { at: cell(16, 3), sweep: [:north, :east, :south] },
+  ],
+  solution: moves.literal("vv<<>>^^^^>>>/.^^>>>>>>vv>>>>^>>.^vvv>vv"),
 }

@@ -17,6 +17,8 @@ pub const torchlight = Color.numbered(94)
 pub const beam = Color.numbered(201)
 pub const beam_glow = Color.numbered(53)
 pub const wood = Color.numbered(137)
+pub const lens = Color.numbered(117)
+pub const lens_glow = Color.numbered(24)
 pub const shelter = Color.numbered(22)
 
 pub table of_circuit(circuit: Circuit) -> Color {

@@ -7,11 +7,13 @@ pub data Round {
   name: Text,
   // The guard takes these poses in order, one in each turn, and then starts again.
   poses: List<Pose>,
+  // Such a guard hears the radio, but not a whistle.
+  wears_headphones: Bool,
 } where poses.size > 0
 
 // Returns the round of a guard who begins at `start`, and has a symbol in `habit` for each turn:
 // `^>v<` to step, `NESW` to face that way, `.` to stand and `z` to doze.
-pub fn Round.new(name: Str, start: Cell, habit: Str) -> Round {
+pub fn Round.new(name: Str, start: Cell, habit: Str, wears_headphones: Bool = false) -> Round {
   var pose = Pose { at: start, facing: :north }, poses = List<Pose>()
 
   // The first lap is only to find how the round ends, since that's also how it begins.
@@ -22,7 +24,7 @@ pub fn Round.new(name: Str, start: Cell, habit: Str) -> Round {
     pose = after(pose, symbol)
   }
 
-  Round { name, poses }
+  Round { name, poses, wears_headphones }
 }
 
 fn after(pose: Pose, symbol: u8) -> Pose {

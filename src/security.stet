@@ -1,5 +1,5 @@
 // What the museum can see.
-import ./devices { Laser }
+import ./devices { Camera, Laser }
 import ./gallery { Gallery }
 import ./grid { Cell, Direction }
 import ./plan { Plan }
@@ -8,6 +8,9 @@ import ./world { World }
 
 // How many cells ahead a guard can see.
 const guard_range = 5
+
+// How many cells ahead a camera can see. Its view widens by a cell on each side as it goes.
+const camera_range = 3
 
 // A guard is known by their place in the gallery's list.
 pub type Catcher = guard(Size) | laser
@@ -38,6 +41,30 @@ pub fn beam(floor_plan: Plan, world: World, laser: Laser) -> List<Cell> {
 
 pub fn sight_line(plan: Plan, world: World, pose: Pose) -> List<Cell> {
   if pose.is_dozing { [] } else { ray(plan, world, pose.at, pose.facing, guard_range) }
+}
+
+// Returns where the cameras can see a self.
+pub fn sightings(gallery: Gallery, world: World) -> List<Cell> {
+  gallery.cameras.flat_map(
+    camera => camera_view(gallery.plan, world, camera).filter(at => world.selves.has(at))
+  )
+}
+
+pub fn camera_view(plan: Plan, world: World, camera: Camera) -> List<Cell> {
+  ahead = camera.facing(world.turn)
+  right = ahead.clockwise()
+  var cells = List<Cell>()
+  for depth in 1..=camera_range {
+    for side in 1 - depth..depth {
+      at = camera.at.along(ahead, depth).along(right, side)
+
+      // A cell is in view only if the next one toward the camera is.
+      nearer = at.along(ahead, -1).along(right, -side.sign())
+      if world.is_clear(plan, at) and (depth == 1 or cells.has(nearer)) { cells.push(at) }
+    }
+  }
+
+  cells
 }
 
 // Returns the cells in front of `from`, as far as the first thing that's in the way.

@@ -35,3 +35,35 @@ test "a crate shields the cells behind it from a beam" {
   expect after(gallery, ">v>>").status is :playing
   expect after(gallery, ">>").status == :caught(:laser)
 }
+
+// The camera is at (0, 2), and looks east for three turns and then at the wall for three.
+fn with_camera(middle_row: Str) -> Gallery {
+  Gallery {
+    ..room(["#...S..............", "#....", middle_row, "#....", "#...."]),
+    cameras: [Camera { at: cell(0, 2), sweep: [:east, :west] }],
+    guards: [
+      rounds.Round("Rudi", cell(9, 0), "E", wears_headphones: true),
+      rounds.Round("Otto", cell(18, 0), "z"),
+    ],
+  }
+}
+
+fn view_size(gallery: Gallery, written: Str) -> Int {
+  camera_view(gallery.plan, after(gallery, written).now(), gallery.cameras[0]).size
+}
+
+test "a camera sees a widening cone as it sweeps, and things cast shadows" {
+  expect view_size(with_camera("#...."), each("", "..", "......")) == 1 + 3 + 5
+  expect view_size(with_camera("#...."), each("...", ".....")) == 0
+  expect view_size(with_camera(each("#.o..", "#.x..")), "") == 1 + 2 + 2
+}
+
+test "a camera calls every guard, and catches nobody" {
+  heist = after(with_camera("#...."), "<")
+  expect heist.status is :playing
+  expect heist.now().guards.all(guard => guard.errand == :heading_for(cell(3, 0)))
+}
+
+test "a guard in headphones doesn't hear a whistle" {
+  expect after(with_camera("#...."), "w").now().guards[0].errand is :on_round
+}

@@ -52,7 +52,10 @@ fn move_museum(gallery: Gallery, edit world: World) {
   }
 
   world.move_doors(gallery.plan)
-  world.guards = world.guards.map(guard => guards.alerted(guard, world.whistles))
+  sightings = security.sightings(gallery, world)
+  for index, round in gallery.guards {
+    world.guards[index] = guards.alerted(round, world.guards[index], world.whistles, sightings)
+  }
 }
 
 // Returns the paradox of the earliest self that's caught, if one of your earlier selves is.

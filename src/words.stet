@@ -128,8 +128,12 @@ fn news(gallery: Gallery, heist: Heist) -> Text {
   if heist.now().prize_holder == you { "Get to the exit." } else { "Take the prize to the exit." }
 }
 
-// Says who's coming to look, if there has just been a noise.
+// Says who's coming to look, if there has just been an alarm.
 fn commotion(gallery: Gallery, world: World) -> Text? {
+  if not security.sightings(gallery, world).is_empty() {
+    return "A camera sees someone, and radios every guard to come and look."
+  }
+
   if world.whistles.is_empty() { return none }
   var names = List<Text>()
   for index, guard in world.guards {
