@@ -6,7 +6,16 @@ import ./moves
 import ./plan { Plan }
 import ./rounds { Round }
 
-pub const galleries: List<Gallery> = [cloakroom, portraits, armor, gems, loading_dock, tomb]
+pub const galleries: List<Gallery> = [
+  cloakroom,
+  portraits,
+  armor,
+  gems,
+  loading_dock,
+  tomb,
+  aquarium,
+  clock_tower,
+]
 
 const cloakroom = Gallery {
   title: "The Cloakroom",
@@ -129,4 +138,52 @@ const tomb = Gallery {
     Camera { at: cell(16, 3), sweep: [:north, :east, :south] },
   ],
   solution: moves.literal("vv<<>>^^^^>>>/.^^>>>>>>vv>>>>^>>.^vvv>vv"),
+}
+
+const aquarium = Gallery {
+  title: "The Aquarium",
+  loops: 3,
+  turns: 36,
+  plan: Plan("""
+    ...###############E
+    ...#.....b#...#....
+    ..a#.o.o..#...#.o..
+    ####.######B###..$.
+    .....S........A.o..
+    .o.o.##########....
+    .....##########....
+    """),
+  guards: [
+    Round("Moss", cell(1, 0), "z"),
+    Round("Bram", cell(12, 4), "W"),
+    Round("Ines", cell(18, 5), "<<<^^^^>>>vvvv"),
+  ],
+  solution: moves.literal("<^^^>>>>>w...v/<<<...........w...w...w/...........>>>>>>>>>>^>>^^>^"),
+}
+
+const clock_tower = Gallery {
+  title: "The Clock Tower",
+  loops: 4,
+  turns: 60,
+  plan: Plan("""
+    a..#############.$.
+    ##K#...#...#.c.#...
+    ...#.o.#.x.#.o.#...
+    .S.k.......B...##C#
+    ...#.o.#...#.o.....
+    ...#...#..b#....#..
+    ###########h...###E
+    """),
+  guards: [
+    Round("Otto", cell(4, 1), ">>vvvv<<^^^^"),
+    Round("Rudi", cell(17, 4), "W", wears_headphones: true),
+  ],
+  lasers: [
+    Laser { at: cell(7, 2), facing: :south, cut_by: :a },
+    Laser { at: cell(15, 1), facing: :east, rhythm: "**.." },
+  ],
+  cameras: [Camera { at: cell(15, 6), sweep: [:west] }],
+  solution: moves.literal(
+    ">><^^^<</..>>>>>>>^^>vvv<v>^^>>>^^>/.........>>>>>>>>>>>vvv<..............></.............>>>>>>>>>>>>>v..>>>^^^^.vvvv>vv"
+  ),
 }
