@@ -1,5 +1,5 @@
 // Helpers that the tests share.
-import ./gallery { Gallery }
+import ./gallery { Gallery, Story }
 import ./heist { Heist }
 import ./moves
 import ./plan { Plan }
@@ -11,7 +11,14 @@ pub fn room(rows: [Str]) -> Gallery {
     drawing.add((rows.get(y) else "").pad_end(plan.width, '#') + "\n")
   }
 
-  Gallery { title: "Test", loops: 4, turns: 24, plan: Plan(drawing) }
+  Gallery {
+    id: "test",
+    title: "Test",
+    story: Story { prize: "the prize", briefing: "", epilogue: "" },
+    loops: 4,
+    turns: 24,
+    plan: Plan(drawing),
+  }
 }
 
 pub fn after(gallery: Gallery, written: Str) -> Heist {

@@ -5,8 +5,13 @@ import ./moves { Move }
 import ./plan { Plan }
 import ./rounds { Round }
 
+pub data Story { prize: Text, briefing: Text, epilogue: Text }
+
 pub data Gallery {
+  // Progress is saved under this, so it mustn't change.
+  id: Text,
   title: Text,
+  story: Story,
   // How many times you may live the last minutes, and how many turns they last.
   loops: Size,
   turns: Size,

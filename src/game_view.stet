@@ -1,6 +1,7 @@
 // The screen on which a gallery is played, and its keys.
 import extra/term_ui as ui
 import extra/tui { Key, Run, Style }
+import ./app { App }
 import ./board
 import ./floor_view
 import ./game { Game }
@@ -35,40 +36,47 @@ const scrub_keys: List<(Key, Int)> = [
   (:end, 1000),
 ]
 
+const playing_keys: List<(Str, Str)> = [
+  ("←↑↓→", "move"),
+  ("Space", "wait"),
+  ("w", "whistle"),
+  ("Enter", "loop"),
+  ("u", "undo"),
+  ("[ ]", "scrub"),
+]
+
+const scrubbing_keys: List<(Str, Str)> = [
+  ("[ ]", "scrub"),
+  ("\{ }", "faster"),
+  ("r", "rewind to here"),
+  ("Esc", "back to now"),
+]
+
 // The rows that the title, the message and the keys take.
 const text_rows = 4
 
-pub fn play(edit game: Game, rows: Size) {
+pub fn play(edit app: App, game: Game, rows: Size) {
   draw(game, rows)
-  if game.cursor is none {
-    key_row([
-      ("←↑↓→", "move"),
-      ("Space", "wait"),
-      ("w", "whistle"),
-      ("Enter", "loop"),
-      ("u", "undo"),
-      ("[ ]", "scrub"),
-      ("q", "quit"),
-    ])
-  } else {
-    key_row([
-      ("[ ]", "scrub"),
-      ("\{ }", "faster"),
-      ("r", "rewind to here"),
-      ("Space", "back to now"),
-    ])
-  }
+  key_row(if game.cursor is none { playing_keys[..] } else { scrubbing_keys[..] })
 
+  if game.attempt.heist.status is :won and ui.is_pressed(:enter) { app.page = :epilogue }
   for (key, move) in move_keys {
-    if ui.is_pressed(key) { game.play(move) }
+    if ui.is_pressed(key) { app.change_game((edit current) => current.play(move)) }
   }
 
   for (key, turns) in scrub_keys {
-    if ui.is_pressed(key) { game.scrub(turns) }
+    if ui.is_pressed(key) { app.change_game((edit current) => current.scrub(turns)) }
   }
 
-  if ui.is_pressed(:char('u')) or ui.is_pressed(:backspace) { game.undo() }
-  if ui.is_pressed(:char('r')) { game.rewind() }
+  if ui.is_pressed(:char('u')) or ui.is_pressed(:backspace) {
+    app.change_game((edit current) => current.undo())
+  }
+
+  if ui.is_pressed(:char('r')) { app.change_game((edit current) => current.rewind()) }
+  if game.cursor is none and ui.is_pressed(:escape) { app.leave_gallery() }
+  if ui.is_pressed(:escape) {
+    app.change_game((edit current) => current.return_to_present())
+  }
 }
 
 fn draw(game: Game, rows: Size) {

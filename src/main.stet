@@ -6,9 +6,8 @@ import io
 import screen_io { ScreenIo }
 import terminal
 import extra/term_ui as ui
-import ./attempt { Attempt }
-import ./game { Game }
-import ./museum
+import ./app { App }
+import ./progress { Progress }
 import ./view
 
 // Rob a museum alongside your earlier selves.
@@ -18,7 +17,7 @@ data Options is cli.Cli {}
 const time_to_stop = 5s
 
 // Takes over the terminal, runs the view until it ends, and then puts the terminal back.
-fn run_on_screen(edit app: Game) -> ui.Ending {
+fn run_on_screen(edit app: App) -> ui.Ending {
   (ending, received) = terminal.full_screen(time_to_stop, screen => with ScreenIo = screen.io() {
     ui.run(edit app, (edit draft, edit provider) => with ui.View = edit provider {
       view.show(edit draft)
@@ -32,7 +31,7 @@ fn run_on_screen(edit app: Game) -> ui.Ending {
 
 fn main() -> u8 {
   _ = cli.read<Options>("timeloop") catch e { return cli.report(e) }
-  var app = Game(Attempt(museum.galleries[0]))
+  var app = App(Progress())
   ending = run_on_screen(edit app) catch e {
     return io.report(1, "timeloop: can't use the terminal: {e}")
   }

@@ -5,6 +5,7 @@ import ./grid { cell }
 import ./moves
 import ./plan { Plan }
 import ./rounds { Round }
+import ./story
 
 pub const galleries: List<Gallery> = [
   cloakroom,
@@ -18,7 +19,9 @@ pub const galleries: List<Gallery> = [
 ]
 
 const cloakroom = Gallery {
+  id: "cloakroom",
   title: "The Cloakroom",
+  story: story.cloakroom,
   loops: 2,
   turns: 24,
   plan: Plan("""
@@ -34,7 +37,9 @@ const cloakroom = Gallery {
 }
 
 const portraits = Gallery {
+  id: "portraits",
   title: "The Portrait Gallery",
+  story: story.portraits,
   loops: 2,
   turns: 48,
   plan: Plan("""
@@ -54,7 +59,9 @@ const portraits = Gallery {
 }
 
 const armor = Gallery {
+  id: "armor",
   title: "The Hall of Armor",
+  story: story.armor,
   loops: 3,
   turns: 48,
   plan: Plan("""
@@ -71,7 +78,9 @@ const armor = Gallery {
 }
 
 const gems = Gallery {
+  id: "gems",
   title: "The Gem Room",
+  story: story.gems,
   loops: 2,
   turns: 36,
   plan: Plan("""
@@ -95,7 +104,9 @@ const gems = Gallery {
 }
 
 const loading_dock = Gallery {
+  id: "loading_dock",
   title: "The Loading Dock",
+  story: story.loading_dock,
   loops: 2,
   turns: 48,
   plan: Plan("""
@@ -116,7 +127,9 @@ const loading_dock = Gallery {
 }
 
 const tomb = Gallery {
+  id: "tomb",
   title: "The Egyptian Wing",
+  story: story.tomb,
   loops: 2,
   turns: 36,
   plan: Plan("""
@@ -141,7 +154,9 @@ const tomb = Gallery {
 }
 
 const aquarium = Gallery {
+  id: "aquarium",
   title: "The Aquarium",
+  story: story.aquarium,
   loops: 3,
   turns: 36,
   plan: Plan("""
@@ -162,7 +177,9 @@ const aquarium = Gallery {
 }
 
 const clock_tower = Gallery {
+  id: "clock_tower",
   title: "The Clock Tower",
+  story: story.clock_tower,
   loops: 4,
   turns: 60,
   plan: Plan("""

@@ -1,18 +1,23 @@
 // Chooses the screen to show.
 import extra/term_ui as ui
-import ./game { Game }
+import ./app { App }
 import ./game_view
+import ./lobby_view
+import ./page_view
 
 // The floor plan needs this much room at its smallest.
 const min_columns = 80
 const min_rows = 17
 
-pub fn show(edit game: Game) {
+pub fn show(edit app: App) {
   ui.with_size((columns, rows) => {
     if columns < min_columns or rows < min_rows {
       ui.text("Please make the terminal at least {min_columns} by {min_rows}, or press q to quit.")
+    } else if copy app.game is some(game) {
+      game_view.play(edit app, game, rows)
+      if app.page is some(page) { page_view.show(edit app, game.attempt.gallery, page) }
     } else {
-      game_view.play(edit game, rows)
+      lobby_view.show(edit app)
     }
   })
 

@@ -1,14 +1,32 @@
 import ./attempt { Attempt }
 import ./fixtures { room }
 import ./gallery { Gallery }
+import ./moves
 import ./museum
+import ./progress { Progress }
 
-// Returns the text on the screen after these keys are typed.
-fn screen_after(gallery: Gallery, keys: Str, size: (Int, Int) = (80, 24)) -> Text {
-  var game = Game(Attempt(gallery)), session = ui.Session.new(size)
-  _ = session.render((edit provider) => with ui.View = edit provider { show(edit game) })
+// Types the keys, and returns the text on the screen.
+fn press(edit app: App, keys: Str, size: (Int, Int) = (80, 24)) -> Text {
+  var session = ui.Session.new(size)
+  _ = render(edit session, edit app)
   session.send_keys(keys)
-  session.render((edit provider) => with ui.View = edit provider { show(edit game) }).text()
+  render(edit session, edit app)
+}
+
+fn render(edit session: ui.Session, edit app: App) -> Text {
+  session.render((edit provider) => with ui.View = edit provider { show(edit app) }).text()
+}
+
+fn screen_after(gallery: Gallery, keys: Str, size: (Int, Int) = (80, 24)) -> Text {
+  var app = App(Progress())
+  app.begin(Attempt(gallery))
+  app.page = none
+  press(edit app, keys, size)
+}
+
+fn keys_for(solution: [moves.Move]) -> Text {
+  written = moves.format(solution)
+  written.replace("<", "h").replace("v", "j").replace("^", "k").replace(">", "l").replace("/", "\r")
 }
 
 test "the floor plan fills the terminal" {
@@ -67,4 +85,32 @@ test "a paradox that's coming is marked on its self's timeline" {
 
 test "guards are drawn with their sight lines" {
   expect screen_after(museum.galleries[1], " ").contains("·".repeat(20) + "Otto")
+}
+
+test "the whole museum can be played through from the lobby" {
+  set_time_limit(120s)
+  var app = App(Progress())
+  expect press(edit app, "").contains("locked")
+  _ = press(edit app, "\r")
+  for gallery in museum.galleries {
+    expect press(edit app, "").contains("You have {gallery.loops} loops")
+    expect press(edit app, "\r" + keys_for(gallery.solution)).contains("history holds")
+    expect press(edit app, "\r").contains(gallery.story.epilogue.first_bytes(30))
+    _ = press(edit app, "\r")
+  }
+
+  expect press(edit app, "").count("★") == museum.galleries.size
+}
+
+test "a gallery is locked until the one before it is cleared" {
+  var app = App(Progress())
+  _ = press(edit app, "\x1b[B\r")
+  expect app.selected == 1 and app.game is none
+}
+
+test "an attempt is still there after a visit to the lobby" {
+  var app = App(Progress())
+  before = press(edit app, "\r\rlll")
+  expect press(edit app, "\x1b").contains("under way")
+  expect press(edit app, "\r") == before
 }

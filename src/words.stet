@@ -103,7 +103,10 @@ fn status(gallery: Gallery, heist: Heist) -> Message {
     :out_of_time => ended("Midnight strikes, and the watch has no loops left.")
     :paradox(broken) => ended("PARADOX at {now}: {paradox(gallery, broken, heist.now().you())}.")
     :caught(by) => ended("CAUGHT by {catcher(gallery, by)} at {now}.")
-    :won => Message { tone: :success, text: "You're out, and history holds." }
+    :won => Message {
+      tone: :success,
+      text: "You're out with {gallery.story.prize}, and history holds. Press Enter.",
+    }
   }
 }
 
@@ -125,7 +128,11 @@ fn news(gallery: Gallery, heist: Heist) -> Text {
     return "Switch {letter(circuit)} is down. Press Enter to stay here until midnight, and loop back."
   }
 
-  if heist.now().prize_holder == you { "Get to the exit." } else { "Take the prize to the exit." }
+  if heist.now().prize_holder == you {
+    "Get to the exit."
+  } else {
+    "Steal {gallery.story.prize} ($$), and get to the exit."
+  }
 }
 
 // Says who's coming to look, if there has just been an alarm.

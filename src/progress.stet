@@ -1,0 +1,50 @@
+// What the player has achieved, and where they've got to in each gallery.
+import ./attempt { Attempt }
+import ./gallery { Gallery }
+import ./moves
+
+pub type WrittenMoves = Text where moves.parse(it) is not none, "isn't a list of moves"
+
+pub data Record {
+  // The fewest loops in which the gallery has been cleared.
+  best: Size? = none,
+  // The moves of the attempt that's under way.
+  moves: WrittenMoves = "",
+}
+
+// Each record is kept under its gallery's id.
+pub type Progress { galleries: Map<Text, Record> = Map() }
+
+pub fn Progress.new() -> Progress { Progress {} }
+
+pub fn Progress.best(self, id: Str) -> Size? { @galleries.get(id)?.best }
+
+pub fn Progress.is_under_way(self, id: Str) -> Bool {
+  @galleries.get(id) is some(record) and not record.moves.is_empty()
+}
+
+// Returns the attempt that's under way at a gallery, or a new one.
+pub fn Progress.resume(self, gallery: Gallery) -> Attempt {
+  record = @galleries.get(gallery.id) else return Attempt(gallery)
+  Attempt(gallery, moves.parse(record.moves) else panic("a record's moves are valid"))
+}
+
+// Keeps an attempt's moves, or if it has been won, how many loops it took.
+pub fn Progress.remember(edit self, attempt: Attempt) {
+  record = if attempt.heist.status is :won {
+    Record { best: attempt.heist.pasts.size + 1 }
+  } else {
+    Record { moves: moves.format(attempt.moves) }
+  }
+
+  @put(attempt.gallery.id, record)
+}
+
+// Takes the record's moves, and its result too if that's better than the one so far.
+fn Progress.put(edit self, id: Str, record: Record) {
+  @galleries[id] = Record { best: better(@best(id), record.best), moves: record.moves }
+}
+
+fn better(first: Size?, second: Size?) -> Size? {
+  if first is some(a) and second is some(b) { min(a, b) } else { first else second }
+}
