@@ -1,11 +1,12 @@
 // The state of the whole program, and the ways from one screen to another.
 import ./attempt { Attempt }
+import ./demo { Demo }
 import ./game { Game }
 import ./museum { galleries }
 import ./progress { Progress }
 
 // A page that's shown over a gallery.
-pub type Page = briefing | epilogue
+pub type Page = briefing | help | epilogue
 
 pub type App {
   pub readonly progress: Progress,
@@ -14,6 +15,8 @@ pub type App {
   // This is none in the lobby.
   pub readonly game: Game? = none,
   pub page: Page? = none,
+  // The solution, while it's being watched in place of the game.
+  pub demo: Demo? = none,
 }
 
 // Starts in the lobby, at the first gallery that hasn't been cleared.

@@ -3,13 +3,14 @@ import extra/term_ui as ui
 import extra/tui { Key, Run, Style }
 import ./app { App }
 import ./board
+import ./demo { Demo }
 import ./floor_view
 import ./game { Game }
-import ./heist { Status }
+import ./heist { Heist, Status }
 import ./moves { Move }
 import ./palette
 import ./timeline_view
-import ./words
+import ./words { Message }
 
 const move_keys: List<(Key, Move)> = [
   (:up, :act(:step(:north))),
@@ -43,6 +44,7 @@ const playing_keys: List<(Str, Str)> = [
   ("Enter", "loop"),
   ("u", "undo"),
   ("[ ]", "scrub"),
+  ("?", "help"),
 ]
 
 const scrubbing_keys: List<(Str, Str)> = [
@@ -56,7 +58,13 @@ const scrubbing_keys: List<(Str, Str)> = [
 const text_rows = 4
 
 pub fn play(edit app: App, game: Game, rows: Size) {
-  draw(game, rows)
+  forecast = game.forecast()
+  draw(
+    game,
+    forecast,
+    words.message(game.attempt.gallery, game.attempt.heist, forecast, game.shown_turn()),
+    rows,
+  )
   key_row(if game.cursor is none { playing_keys[..] } else { scrubbing_keys[..] })
 
   if game.attempt.heist.status is :won and ui.is_pressed(:enter) { app.page = :epilogue }
@@ -73,15 +81,37 @@ pub fn play(edit app: App, game: Game, rows: Size) {
   }
 
   if ui.is_pressed(:char('r')) { app.change_game((edit current) => current.rewind()) }
+  if ui.is_pressed(:char('v')) { app.demo = Demo(game.attempt.gallery) }
+  if ui.is_pressed(:char('?')) { app.page = :help }
+  if ui.is_pressed(:char('b')) { app.page = :briefing }
   if game.cursor is none and ui.is_pressed(:escape) { app.leave_gallery() }
   if ui.is_pressed(:escape) {
     app.change_game((edit current) => current.return_to_present())
   }
 }
 
-fn draw(game: Game, rows: Size) {
+// Shows the solution, and returns whether the player wants to go on watching it.
+pub fn watch(edit demo: Demo, rows: Size) -> Bool {
+  game = copy demo.game
+  draw(game, game.forecast(), words.commentary(game.attempt.heist, demo.next_move()), rows)
+  key_row([
+    ("Space", if demo.is_paused { "play" } else { "pause" }),
+    ("← →", "step"),
+    ("Esc", "back to your attempt"),
+  ])
+
+  // There's a longer pause before a loop ends, to show where that self is left.
+  delay = if demo.next_move() is some(:loop_back) { 1500ms } else { 300ms }
+  is_running = not demo.is_paused and demo.next_move() is not none
+  if is_running and ui.after("move {game.attempt.moves.size}", delay) { demo.advance() }
+  if ui.is_pressed(:char(' ')) { demo.toggle_pause() }
+  if ui.is_pressed(:right) or ui.is_pressed(:char(']')) { demo.step(is_forward: true) }
+  if ui.is_pressed(:left) or ui.is_pressed(:char('[')) { demo.step(is_forward: false) }
+  not (ui.is_pressed(:escape) or ui.is_pressed(:char('v')))
+}
+
+fn draw(game: Game, forecast: Heist, message: Message, rows: Size) {
   gallery = game.attempt.gallery
-  forecast = game.forecast()
   turn = game.shown_turn()
   ui.row(padding: (1, 0), () => {
     ui.label(gallery.title, style: Style { bold: true })
@@ -103,7 +133,6 @@ fn draw(game: Game, rows: Size) {
     (edit area) => timeline_view.draw(edit area, game, forecast),
   )
 
-  message = words.message(gallery, game.attempt.heist, forecast, turn)
   ui.column(height: :fixed(2), padding: (1, 0), () => {
     ui.text(message.text, style: palette.of_tone(message.tone))
   })

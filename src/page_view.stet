@@ -4,6 +4,21 @@ import ./app { App, Page }
 import ./gallery { Gallery }
 import ./game_view
 
+const help = """
+  ←↑↓→ hjkl  step, push, pick up     [ ] \{ }  scrub through time
+  Space .    wait a turn             r        rewind to the cursor,
+  w          whistle                          or redo the loop
+  Enter      stay until midnight,    v        watch a solution
+             and loop back           b        read the briefing
+  u          undo a move             Esc, q   lobby, quit
+
+  @ is you, and 1, 2 and 3 are your earlier selves. Take $$ to EXIT.
+  Don't end a turn in a guard's sight (····) or in a laser (║ ═).
+  A camera's view (░░) calls the guards. IN, EXIT and HIDE are safe.
+  Anyone, or a crate, can press a switch. The key (o─┬┐) opens ▒o┐▒.
+  On a timeline, X marks trouble that's coming if you stand still.
+  """
+
 pub fn show(edit app: App, gallery: Gallery, page: Page) {
   ui.dialog(page.name, gallery.title, width: :fixed(72), gap: 1, children: () => {
     match page {
@@ -13,6 +28,7 @@ pub fn show(edit app: App, gallery: Gallery, page: Page) {
           "You have {gallery.loops} loops of {gallery.turns} turns to steal {gallery.story.prize}."
         )
       }
+      :help => ui.text(help)
       :epilogue => ui.text(gallery.story.epilogue)
     }
 

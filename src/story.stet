@@ -7,7 +7,7 @@ pub const prologue =
     + "midnight again. And again."
 
 pub const cloakroom = Story {
-  prize: "the winding key",
+  prize: "the golden cuckoo",
   briefing: "The door ahead stays open only while something stands on its switch, and you came "
     + "alone. Walk onto the switch and press Enter. You'll stay there until midnight, the "
     + "watch will spin back, and you'll have company.",
@@ -16,7 +16,7 @@ pub const cloakroom = Story {
 
 pub const portraits = Story {
   prize: "the minute hand",
-  briefing: "Otto has walked the same lap for thirty years, and Nell sleeps six turns in eight. "
+  briefing: "Otto has walked the same lap for thirty years, and Nell sleeps five turns in eight. "
     + "Keep out of their sight lines. Nobody can see you on a green tile.\n\n"
     + "There's only one key. If an earlier self picks it up, leave it for them, or their "
     + "past becomes impossible. Press ] to see what's coming, and u to take a move back.",

@@ -114,3 +114,35 @@ test "an attempt is still there after a visit to the lobby" {
   expect press(edit app, "\x1b").contains("under way")
   expect press(edit app, "\r") == before
 }
+
+test "each solution plays by itself to a win, and leaves the attempt and the progress alone" {
+  var app = App(Progress()), session = ui.Session.new((80, 24))
+  gallery = museum.galleries[each(0..museum.galleries.size)]
+  app.begin(Attempt(gallery))
+  _ = press(edit app, "\rl")
+  before = copy app
+
+  session.send_keys("v")
+  _ = render(edit session, edit app)
+  for _ in gallery.solution {
+    session.advance(2s)
+    _ = render(edit session, edit app)
+  }
+
+  expect app.demo?.game.attempt.heist.status == :won
+  _ = press(edit app, "\x1b")
+  expect app == before
+}
+
+test "a solution can be paused and stepped through" {
+  var app = App(Progress()), session = ui.Session.new((80, 24))
+  session.send_keys("\r\rv]]][")
+  _ = render(edit session, edit app)
+  session.advance(10s)
+  expect render(edit session, edit app).contains("(turn 2)")
+}
+
+test "help lists the keys, and a key that's pressed there takes no turn" {
+  expect screen_after(room(["S."]), "?").contains(each("watch a solution", "stand still."))
+  expect screen_after(room(["S."]), "?l\r") == screen_after(room(["S."]), "")
+}

@@ -2,6 +2,7 @@
 import ./deeds { Deed, Obstacle }
 import ./gallery { Gallery }
 import ./heist { Heist }
+import ./moves { Move }
 import ./plan { Circuit, Item }
 import ./security { Catcher }
 import ./turns { Paradox }
@@ -110,8 +111,20 @@ fn status(gallery: Gallery, heist: Heist) -> Message {
   }
 }
 
+// Returns the message for a solution that's being watched.
+pub fn commentary(heist: Heist, next: Move?) -> Message {
+  text = match next {
+    none => "That's one way to do it. Now it's your turn."
+    some(:loop_back) => "Solution: stay here until midnight, and loop back."
+    some(:act(_)) =>
+      "Solution: loop {heist.pasts.size + 1}. Your own attempt is just as you left it."
+  }
+
+  Message { tone: :success, text }
+}
+
 fn ended(reason: Str) -> Message {
-  Message { tone: :failure, text: "{reason} Press u to undo." }
+  Message { tone: :failure, text: "{reason} Press u to undo, or v for a solution." }
 }
 
 fn news(gallery: Gallery, heist: Heist) -> Text {
