@@ -10,6 +10,9 @@ pub type Page = briefing | help | epilogue
 
 pub type App {
   pub readonly progress: Progress,
+  // The records that have changed since the last save.
+  pub readonly unsaved: Progress = Progress(),
+  pub save_warning: Text? = none,
   // The gallery that's selected in the lobby, or is being played.
   pub readonly selected: Size,
   // This is none in the lobby.
@@ -57,5 +60,9 @@ pub fn App.change_game(edit self, change: fn(edit Game)) {
   edit game = @game else return
   before = copy game.attempt.moves
   change(edit game)
-  if game.attempt.moves != before { @progress.remember(game.attempt) }
+  if game.attempt.moves == before { return }
+  @progress.remember(game.attempt)
+  @unsaved.remember(game.attempt)
 }
+
+pub fn App.mark_saved(edit self) { (@unsaved, @save_warning) = (Progress(), none) }

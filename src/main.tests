@@ -1,37 +1,123 @@
-// These tests run the real main on a fake terminal. Time is simulated, so waiting takes no time.
-import sockets { FakeSignals }
-import system { FakeEnv, FakeLog, FakeStdin, FakeStdout }
-import unix { FakeTerminal }
-
-with Env = FakeEnv.new(),
-  Log = FakeLog.new(),
-  Signals = FakeSignals.new(),
-  Stdin = FakeStdin { input: [], stays_open: true },
-  Stdout, Console = FakeStdout.new(),
-  Terminal = FakeTerminal.new()
-
-test "q quits, and the terminal is put back" {
-  // If the q were lost, the program would rightly keep running.
-  run_as_written()
-  Stdin.after(2s, "q")
-  expect main() == 0 and Terminal.mode is :normal
-  expect Stdout.out.contains("Cloakroom")
+// These tests run the real main on a simulated machine. Time is simulated, so waiting takes no
+// time.
+import extra/tui
+import server/scenarios {
+  HostProcess, becomes_true, main_host, read_file, run_command, start_command, write_file,
 }
 
-test "Ctrl-C isn't a success" {
-  run_as_written()
-  Stdin.after(1s, "\x03")
-  expect main() == 130
+const win_cloakroom = "\r\rllkkll\r" + "l".repeat(17)
+
+fn on_machine(scene: fn()) {
+  scenarios.run(main, autostart: false, settings: ["HOME=/home/ada"], scene: scene)
 }
 
-test "the terminal is put back after SIGTERM" {
-  run_as_written()  // If the signal were lost, the program would rightly keep running.
-  Signals.after(1s, :term)
-  _ = main()
-  expect Terminal.mode is :normal and Signals.exit_signal == :term
+fn screen(game: HostProcess) -> Text {
+  var pane = tui.Pane.new(80, 24, 0)
+  _ = pane.push(game.terminal_output().bytes)
+  pane.frame(0).text()
 }
 
-test "it says so if there's no terminal" {
-  Terminal.attached = false
-  expect main() == 1 and Log.lines.any(line => line.contains("can't use the terminal"))
+// Types the keys, and waits for the screen to show the text.
+fn press(game: HostProcess, keys: Str, expected: Str) {
+  game.type_text(keys)
+  expect becomes_true(2s, () => screen(game).contains(expected))
+}
+
+fn start(arguments: Str = "--save progress.json") -> HostProcess {
+  game = start_command(arguments, has_terminal: true)
+  press(game, "", "break in")
+  game
+}
+
+fn quit(game: HostProcess) {
+  game.type_text("q")
+  expect game.wait_for_exit(2s) == 0 and has_put_terminal_back(game)
+}
+
+// The game draws on the terminal's alternate screen, and has to leave it.
+fn has_put_terminal_back(game: HostProcess) -> Bool {
+  game.terminal_output().contains("\x1b[?1049l")
+}
+
+test "a win and a half-played gallery are both there the next time" with scenarios {
+  on_machine(() => {
+    first = start("")
+    press(first, win_cloakroom + "\r\r\r  k", "(turn 3)")
+    quit(first)
+    expect read_file("/home/ada/.local/state/timeloop/progress.json")
+      == `{"galleries":{"cloakroom":{"best":2,"moves":""},"portraits":{"moves":"..^"}}}`
+
+    second = start("")
+    expect screen(second).contains("★ 2 loops")
+    press(second, "\r", "(turn 3)")
+  })
+}
+
+test "progress survives Ctrl-C, a signal, and a kill a moment later" with scenarios {
+  on_machine(() => {
+    game = start()
+    press(game, win_cloakroom, "history holds")
+    match each(0..3) {
+      0 => {
+        game.type_text("\x03")
+        expect game.wait_for_exit(2s) == 130
+      }
+      1 => {
+        game.signal(:term)
+        expect game.wait_for_exit(6s) == 128 + 15 and has_put_terminal_back(game)
+      }
+      else => {
+        _ = game.wait_for_exit(1s)
+        game.signal(:kill)
+      }
+    }
+
+    _ = game.wait_for_exit(6s)
+    expect screen(start()).contains("★ 2 loops")
+  })
+}
+
+test "a copy of the game that's running doesn't erase another's win" with scenarios {
+  on_machine(() => {
+    (winner, dawdler) = (start(), start())
+    winner.type_text(win_cloakroom + "q")
+    dawdler.type_text("\r\rl")
+    expect winner.wait_for_exit(2s) == 0
+    press(dawdler, "l", "(turn 2)")
+    quit(dawdler)
+    expect read_file("progress.json") == `{"galleries":{"cloakroom":{"best":2,"moves":">>"}}}`
+  })
+}
+
+test "a save that fails is shown, and tried again" with scenarios {
+  on_machine(() => {
+    game = start()
+    main_host().edit_disk(disk => disk.free_bytes = 0)
+    press(game, win_cloakroom, "Not saved")
+    if each(true, false) {
+      main_host().edit_disk(disk => disk.free_bytes = 1 << 20)
+      expect becomes_true(2s, () => not screen(game).contains("Not saved"))
+      expect (read_file("progress.json") else "").contains(`"best":2`)
+    } else {
+      game.type_text("q")
+      expect game.wait_for_exit(2s) == 1
+    }
+  })
+}
+
+test "a file that doesn't hold progress is left alone" with scenarios {
+  contents = each("", "shopping list", `{"milk":1}`, `{"galleries":{"cloakroom":{"moves":"?"}}}`)
+  on_machine(() => {
+    write_file("progress.json", contents)
+    ran = run_command("--save progress.json")
+    expect ran.exit_code == 1 and ran.stderr.contains("can't read the progress in")
+    expect read_file("progress.json") == contents
+  })
+}
+
+test "it says so if there's no terminal" with scenarios {
+  on_machine(() => {
+    ran = run_command("")
+    expect ran.exit_code == 1 and ran.stderr.contains("can't use the terminal")
+  })
 }

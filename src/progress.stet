@@ -1,4 +1,5 @@
 // What the player has achieved, and where they've got to in each gallery.
+import json { Json }
 import ./attempt { Attempt }
 import ./gallery { Gallery }
 import ./moves
@@ -15,7 +16,11 @@ pub data Record {
 // Each record is kept under its gallery's id.
 pub type Progress { galleries: Map<Text, Record> = Map() }
 
+pub Progress is Json { is_saved = true }
+
 pub fn Progress.new() -> Progress { Progress {} }
+
+pub fn Progress.is_empty(self) -> Bool { @galleries.is_empty() }
 
 pub fn Progress.best(self, id: Str) -> Size? { @galleries.get(id)?.best }
 
@@ -34,10 +39,16 @@ pub fn Progress.remember(edit self, attempt: Attempt) {
   record = if attempt.heist.status is :won {
     Record { best: attempt.heist.pasts.size + 1 }
   } else {
+    // allow(slow-guard): an attempt has a few hundred moves at most.
     Record { moves: moves.format(attempt.moves) }
   }
 
   @put(attempt.gallery.id, record)
+}
+
+// Takes in records that are newer than these.
+pub fn Progress.absorb(edit self, newer: Progress) {
+  for id, record in newer.galleries { @put(id, record) }
 }
 
 // Takes the record's moves, and its result too if that's better than the one so far.

@@ -4,6 +4,7 @@ import ./app { App }
 import ./game_view
 import ./lobby_view
 import ./page_view
+import ./palette
 
 // The floor plan needs this much room at its smallest.
 const min_columns = 80
@@ -22,6 +23,10 @@ pub fn show(edit app: App) {
       lobby_view.show(edit app)
     }
   })
+
+  if app.save_warning is some(warning) {
+    ui.overlay(:bottom_right, () => ui.label(" {warning} ", style: palette.of_tone(:failure)))
+  }
 
   if ui.is_pressed(:char('q')) { ui.quit() }
 }

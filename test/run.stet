@@ -1,11 +1,23 @@
-// Types into the built program, PROGRAM, on a terminal of its own, and checks what it draws.
-//
-// Keep this to starting, a key or two and quitting. Test whole screens with a ui.Session.
+// Plays the largest gallery in the built program, PROGRAM, on a terminal of its own, and checks
+// that the win is saved.
 import exec
+import io
 import net
 import settings
 import tasks
 import extra/tui
+
+const earlier_galleries = [
+  "cloakroom", "portraits", "armor", "gems", "loading_dock", "tomb", "aquarium",
+]
+
+// The keys for each loop.
+const clock_tower = [
+  "llhkkkhh",
+  "..lllllllkkljjjhjlkklllkkl",
+  ".........llllllllllljjjh..............lh",
+  ".............lllllllllllllj..lllkkkk.jjjjljj",
+]
 
 // Plays the program's output on `screen`, which is a terminal emulator, until that shows `text`.
 fn wait_for(terminal: net.Conn, edit screen: tui.Pane, text: Str) {
@@ -22,17 +34,27 @@ fn main() {
     output: :terminal,
     rows: 24,
     columns: 80,
+    settings: [exec.EnvVar { name: "XDG_STATE_HOME", value: "." }],
     input_permit: exec.any_input(),
   }
 
-  // To pass arguments, write "{program} ARG" in place of `program`.
+  records = earlier_galleries.map(id => "\"{id}\":\{\"best\":2}").join(",")
+  io.make_folders("timeloop")
+  io.save("timeloop/progress.json", "\{\"galleries\":\{{records}}}")
   :started(child) = exec.start(program, options) else panic("it didn't start")
   terminal = Exec.stream(child, :input) else panic("it has no terminal")
   var screen = tui.Pane.new(80, 24, 0)
-  wait_for(terminal, edit screen, "The Cloakroom")
+  wait_for(terminal, edit screen, "break in")
+  terminal.add("\r\r{clock_tower.join("\r")}".bytes)
+  wait_for(terminal, edit screen, "You're out with the Midnight Bell")
+  terminal.add("\r".bytes)
+  wait_for(terminal, edit screen, "THE END")
   terminal.add("q".bytes)
 
   // Read to the end, since it can't end while the terminal's buffer is full.
   while tasks.limit_waits(10s, () => terminal.next()) is not none {}
   if not exec.wait_for_end(child) is :exited(0) { panic("it didn't end cleanly") }
+  if not io.read_text("timeloop/progress.json").contains(`"clock_tower":{"best":4`) {
+    panic("it wasn't saved")
+  }
 }

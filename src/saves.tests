@@ -1,0 +1,35 @@
+import sim
+import system { FakeDisk }
+import ./attempt { Attempt }
+import ./museum { galleries }
+
+with Fs, Disk, FileInfo, FileControl = FakeDisk.new()
+
+fn after_win(index: Size) -> Progress {
+  var changes = Progress()
+  changes.remember(Attempt(galleries[index], galleries[index].solution))
+  changes
+}
+
+const first_win = after_win(0)
+const second_win = after_win(1)
+
+test "whatever fails during a save, a gallery that was cleared stays cleared" {
+  save("progress.json", first_win)
+  is_saved = simulate(() => sim.with_crashes(() => {
+    save("progress.json", second_win) catch _ { return false }
+    true
+  }))
+
+  Disk.restart(Sim.below(9))
+
+  loaded = load("progress.json")
+  expect loaded.best("cloakroom") == 2
+  expect loaded.best("portraits") == 2 or not is_saved
+}
+
+test "a file that's damaged while the game runs isn't written over" {
+  Fs.files["progress.json"] = copy "shopping list".bytes
+  expect save("progress.json", first_win) fails json.Error { .. }
+  expect Fs.files["progress.json"] == "shopping list"
+}
