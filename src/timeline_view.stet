@@ -53,7 +53,10 @@ fn draw_ruler(edit area: Frame, scale: Scale, gallery: Gallery, cursor: Size) {
   for turn in 0..=gallery.turns {
     if (gallery.turns - turn) % turns_per_minute != 0 { continue }
     minute = words.clock(gallery, turn).first_bytes(5)
-    area.put(scale.column(turn) - minute.size, 0, "{minute}╷", Style { dim: true })
+    start = scale.column(turn) - minute.size
+    is_under_cursor = start <= scale.column(cursor) < scale.column(turn)
+    label = if is_under_cursor { " ".repeat(minute.size) } else { minute }
+    area.put(start, 0, "{label}╷", Style { dim: true })
   }
 
   area.put(scale.column(cursor), 0, "▼", Style { bold: true })

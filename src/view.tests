@@ -146,3 +146,12 @@ test "help lists the keys, and a key that's pressed there takes no turn" {
   expect screen_after(room(["S."]), "?").contains(each("watch a solution", "stand still."))
   expect screen_after(room(["S."]), "?l\r") == screen_after(room(["S."]), "")
 }
+
+test "the cursor doesn't garble a time on the ruler" {
+  expect screen_after(museum.galleries[0], " ".repeat(9)).contains("11:59╷")
+  expect not screen_after(museum.galleries[0], " ".repeat(11)).contains("11:▼")
+}
+
+test "you're told if an earlier self has made the prize impossible to steal" {
+  expect screen_after(room(["S$.E"]), "l\r").contains("Self 1 takes the prize and never gets out")
+}

@@ -132,6 +132,10 @@ fn news(gallery: Gallery, heist: Heist) -> Text {
   if heist.bump is some(cause) { return "You lose a turn, because {obstacle(cause, you)}." }
   if heist.deeds.last() is some(:pick_up(_, item)) { return picked_up(item) }
   if commotion(gallery, heist.now()) is some(text) { return text }
+  if heist.pasts.find_where(past => past.any(done => done is :pick_up(_, :prize))) is some(who) {
+    return "{earlier_self(who)} takes the prize and never gets out, so you can't. Press r to rewind."
+  }
+
   if heist.turn() == 0 and you > 0 {
     return "The watch spins back. {earlier_self(you - 1)} is about to do all that you just did."
   }
