@@ -2,6 +2,7 @@
 // earlier selves.
 import ./grid { Cell, Direction }
 import ./plan { Circuit, Item, Plan }
+import ./truth
 import ./world { Who, World }
 
 // What the player asks for.
@@ -42,6 +43,10 @@ pub fn intended(plan: Plan, world: World, who: Who, action: Action) -> Deed {
 
 // Returns what stops a self from doing a deed, if anything does.
 pub fn obstacle(plan: Plan, world: World, who: Who, deed: Deed) -> Obstacle? {
+  require who < world.selves.size
+  claim (result is none) == truth.can_do(plan, world, who, deed)
+  claim if result is some(cause) { truth.explains(plan, world, who, deed, cause) }
+
   to = deed.destination(world.selves[who])
   match deed {
     :wait | :whistle => none

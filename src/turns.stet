@@ -5,6 +5,7 @@ import ./grid { Cell }
 import ./guards
 import ./plan { Plan }
 import ./security { Catcher }
+import ./truth
 import ./world { Who, World }
 
 pub type Cause = stopped(Deed, Obstacle) | caught(Catcher)
@@ -26,12 +27,33 @@ pub fn play(gallery: Gallery, edit world: World, script: [Deed], action: Action)
     uses nothing {
   require script.size == world.selves.size - 1
 
+  // Every earlier self does what it did and isn't caught, unless there's a paradox.
+  claim world.selves.size == old world.selves.size
+  claim if result.paradox is none {
+    every who in 0..script.size {
+      truth.has_done(world, who, (old world).selves[who], script[who])
+        and security.catcher(gallery, world, world.selves[who]) is none
+    }
+  }
+
+  // A paradox names an earlier self, this turn, and a cause that's really there.
+  claim if result.paradox is some(paradox) {
+    paradox.who < script.size
+      and paradox.turn == old world.turn + 1
+      and paradox.at == world.selves[paradox.who]
+      and match paradox.cause {
+        :stopped(deed, obstacle) => deed == script[paradox.who]
+          and paradox.at == (old world).selves[paradox.who]
+          and not truth.can_do(gallery.plan, world, paradox.who, deed)
+          and truth.explains(gallery.plan, world, paradox.who, deed, obstacle)
+        :caught(catcher) => security.catcher(gallery, world, paradox.at) == catcher
+      }
+  }
+
   world.turn += 1
   world.whistles.clear()
-  var held_up = List<Who>()
-  for who, deed in script {
-    if not attempt(gallery.plan, edit world, who, deed) { held_up.push(who) }
-  }
+  var is_done = List.filled(script.size, false)
+  repeat_deeds(gallery.plan, edit world, script, edit is_done)
 
   you = world.you()
   wanted = deeds.intended(gallery.plan, world, you, action)
@@ -39,11 +61,62 @@ pub fn play(gallery: Gallery, edit world: World, script: [Deed], action: Action)
   deed: Deed = if bump is none { wanted } else { :wait }
   deeds.perform(gallery.plan, edit world, you, deed)
 
-  paradox = catch_up(gallery.plan, edit world, script, held_up)
-  if paradox is not none { return Report { deed, bump, paradox } }
+  // You may have cleared the way for a self that was held up.
+  repeat_deeds(gallery.plan, edit world, script, edit is_done)
+  if is_done.find(false) is some(who) {
+    obstacle = deeds.obstacle(gallery.plan, world, who, script[who])
+      else panic("a self that's held up has an obstacle")
+    cause = Cause.stopped(script[who], obstacle)
+    return Report {
+      deed,
+      bump,
+      paradox: Paradox { who, turn: world.turn, at: world.selves[who], cause },
+    }
+  }
 
   move_museum(gallery, edit world)
   Report { deed, bump, paradox: first_caught(gallery, world) }
+}
+
+// Lets the earlier selves act, always the earliest that can, until none of those that are left can.
+fn repeat_deeds(plan: Plan, edit world: World, script: [Deed], edit is_done: List<Bool>) {
+  require is_done.size == script.size and script.size < world.selves.size
+  claim is_done.size == script.size and world.selves.size == old world.selves.size
+  claim world.turn == old world.turn
+  claim has_advanced(script, old world, old is_done, world, is_done)
+
+  while next_to_act(plan, world, script, is_done) is some(who) {
+    invariant is_done.size == script.size and world.selves.size == old world.selves.size
+    invariant has_advanced(script, old world, old is_done, world, is_done)
+
+    deeds.perform(plan, edit world, who, script[who])
+    is_done[who] = true
+  }
+}
+
+fn next_to_act(plan: Plan, world: World, script: [Deed], is_done: [Bool]) -> Who? {
+  for who, deed in script {
+    if not is_done[who] and deeds.obstacle(plan, world, who, deed) is none { return who }
+  }
+
+  none
+}
+
+// The selves that have acted in between did their deeds, and the others haven't moved.
+spec fn has_advanced(
+  script: [Deed],
+  before: World,
+  was_done: [Bool],
+  after: World,
+  is_done: [Bool],
+) -> Bool {
+  truth.keeps_items(before, after) and every who in 0..script.size {
+    if is_done[who] and not was_done[who] {
+      truth.has_done(after, who, before.selves[who], script[who])
+    } else {
+      is_done[who] == was_done[who] and after.selves[who] == before.selves[who]
+    }
+  }
 }
 
 fn move_museum(gallery: Gallery, edit world: World) {
@@ -64,38 +137,6 @@ fn first_caught(gallery: Gallery, world: World) -> Paradox? {
     at = world.selves[who]
     if security.catcher(gallery, world, at) is some(catcher) {
       return Paradox { who, turn: world.turn, at, cause: :caught(catcher) }
-    }
-  }
-
-  none
-}
-
-// Does the deed if nothing stops it, and returns whether it was done.
-fn attempt(plan: Plan, edit world: World, who: Who, deed: Deed) -> Bool {
-  if deeds.obstacle(plan, world, who, deed) is not none { return false }
-  deeds.perform(plan, edit world, who, deed)
-  true
-}
-
-// Lets the selves that were held up try again, since another self may have cleared their way in
-// the same turn. It's a paradox only when none of those that are left can act.
-fn catch_up(plan: Plan, edit world: World, script: [Deed], take held_up: List<Who>) -> Paradox? {
-  while held_up.first() is some(earliest) {
-    cause = deeds.obstacle(plan, world, earliest, script[earliest])
-    free = held_up.find_where(who => deeds.obstacle(plan, world, who, script[who]) is none)
-    if free is some(index) {
-      who = held_up.remove(index)
-      deeds.perform(plan, edit world, who, script[who])
-    } else {
-      return Paradox {
-        who: earliest,
-        turn: world.turn,
-        at: world.selves[earliest],
-        cause: :stopped(
-          script[earliest],
-          cause else panic("a self that isn't free has an obstacle"),
-        ),
-      }
     }
   }
 

@@ -1,0 +1,85 @@
+// What it means for a self to be able to do a deed, and to have done it. The claims about paradoxes
+// are stated in these terms, which are kept apart from the code that they judge.
+import ./deeds { Deed, Obstacle }
+import ./grid { Cell, Direction }
+import ./plan { Plan }
+import ./world { World }
+
+pub spec fn can_do(plan: Plan, world: World, who: Int, deed: Deed) -> Bool {
+  from = world.selves[who]
+  match deed {
+    :wait | :whistle => true
+    :walk(direction) => can_stand(plan, world, who, from.next(direction))
+    :pick_up(direction, item) =>
+      world.holder(item) is none and can_stand(plan, world, who, from.next(direction))
+    :push(direction) => world.crates.has(from.next(direction))
+      and fits_crate(plan, world, from.next(direction).next(direction))
+  }
+}
+
+spec fn can_stand(plan: Plan, world: World, who: Int, at: Cell) -> Bool {
+  not world.crates.has(at) and match plan.tile(at) {
+    :floor | :entrance | :exit | :curtain | :switch(_) | :stand(_) => true
+    :door(_) => world.open_doors.has(at)
+    :locked_door => world.open_doors.has(at) or (world.key_holder is some(holder) and holder == who)
+    :wall | :statue => false
+  }
+}
+
+spec fn fits_crate(plan: Plan, world: World, at: Cell) -> Bool {
+  is_open_door = plan.tile(at) is :door(_) | :locked_door and world.open_doors.has(at)
+  (plan.tile(at) is :floor | :switch(_) or is_open_door)
+    and not world.crates.has(at)
+    and not world.selves.has(at)
+    and every guard in world.guards { guard.pose.at != at }
+}
+
+// The obstacle is really there, and is in the way of this deed.
+pub spec fn explains(plan: Plan, world: World, who: Int, deed: Deed, obstacle: Obstacle) -> Bool {
+  match deed {
+    :wait | :whistle => false
+    :walk(direction) | :pick_up(direction, _) | :push(direction) => {
+      to = world.selves[who].next(direction)
+      match obstacle {
+        :wall => plan.tile(to) is :wall | :statue
+        :shut_door(circuit) => plan.tile(to) == :door(circuit) and not world.open_doors.has(to)
+        :locked_door => plan.tile(to) is :locked_door
+          and not world.open_doors.has(to)
+          and not (world.key_holder is some(holder) and holder == who)
+        :item_gone(item, holder) =>
+          deed == :pick_up(direction, item) and world.holder(item) == holder
+        :crate_in_way => deed is not :push(_) and world.crates.has(to)
+        :crate_gone => deed is :push(_) and not world.crates.has(to)
+        :crate_stuck => deed is :push(_)
+          and world.crates.has(to)
+          and not fits_crate(plan, world, to.next(direction))
+      }
+    }
+  }
+}
+
+// A self that was at `from` is where the deed takes it, and has whatever it picked up.
+pub spec fn has_done(world: World, who: Int, from: Cell, deed: Deed) -> Bool {
+  at = world.selves[who]
+  match deed {
+    :wait | :whistle => at == from
+    :walk(direction) | :push(direction) => is_one_step(from, direction, at)
+    :pick_up(direction, item) =>
+      is_one_step(from, direction, at) and world.holder(item) is some(holder) and holder == who
+  }
+}
+
+spec fn is_one_step(from: Cell, direction: Direction, to: Cell) -> Bool {
+  match direction {
+    :north => to.x == from.x and to.y == from.y - 1
+    :east => to.x == from.x + 1 and to.y == from.y
+    :south => to.x == from.x and to.y == from.y + 1
+    :west => to.x == from.x - 1 and to.y == from.y
+  }
+}
+
+// Nobody has lost anything that they held.
+pub spec fn keeps_items(before: World, after: World) -> Bool {
+  (before.key_holder is none or after.key_holder == before.key_holder)
+    and (before.prize_holder is none or after.prize_holder == before.prize_holder)
+}
