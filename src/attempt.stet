@@ -9,6 +9,8 @@ pub type Attempt {
   pub readonly moves: List<Move>,
   pub readonly heist: Heist,
 }
+  // However an attempt came by its moves, they've played out in the one way that they can.
+  claim @heist == heist.replay(@gallery, @moves)
 
 // Makes each of the moves that's allowed when its time comes.
 pub fn Attempt.new(gallery: Gallery, moves: [Move] = []) -> Attempt {
@@ -22,16 +24,25 @@ pub fn Attempt.new(gallery: Gallery, moves: [Move] = []) -> Attempt {
 
 // Makes the move, if it's allowed.
 pub fn Attempt.play(edit self, move: Move) {
+  claim identical(@gallery, old @gallery)
+  claim @moves == if (old @heist).allows(@gallery, move) { old @moves + [move] } else { old @moves }
+
   if @heist.allows(@gallery, move) { @set_moves(@moves + [move]) }
 }
 
 // Takes back the last move, even if that means returning to the loop before this one.
 pub fn Attempt.undo(edit self) {
+  claim identical(@gallery, old @gallery)
+  claim @moves == (old @moves)[..max(old @moves.size - 1, 0)]
+
   if not @moves.is_empty() { @set_moves(copy @moves[..@moves.size - 1]) }
 }
 
 // Takes back this loop's moves until it's no later than `turn`.
 pub fn Attempt.rewind_to(edit self, turn: Size) {
+  claim identical(@gallery, old @gallery)
+  claim @moves.size <= old @moves.size and @moves == (old @moves)[..@moves.size]
+
   if turn >= @heist.turn() { return }
 
   // Each move takes one turn, except that the last one may have run on toward midnight.
@@ -51,4 +62,10 @@ fn Attempt.loop_start(self) -> Size {
 
 fn Attempt.set_moves(edit self, take moves: List<Move>) {
   self = Attempt { heist: heist.replay(@gallery, moves), moves, gallery: @gallery }
+}
+
+// So an attempt that's been undone or rewound is just as it was when it last had those moves.
+pub proof fn same_moves_play_out_the_same(first: Attempt, second: Attempt) {
+  require identical(first.gallery, second.gallery) and first.moves == second.moves
+  claim first.heist == second.heist
 }

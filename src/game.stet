@@ -18,6 +18,8 @@ pub fn Game.shown_turn(self) -> Size { @cursor else @attempt.heist.turn() }
 
 // Moves the cursor, and stops it at either end of the timeline.
 pub fn Game.scrub(edit self, turns: Int) {
+  claim @attempt == old @attempt
+
   turn = (@shown_turn() + turns).clamp(0, @forecast().turn())
   @cursor = if turn == @attempt.heist.turn() { none } else { turn }
 }

@@ -36,6 +36,11 @@ pub fn Progress.resume(self, gallery: Gallery) -> Attempt {
 
 // Keeps an attempt's moves, or if it has been won, how many loops it took.
 pub fn Progress.remember(edit self, attempt: Attempt) {
+  claim keeps_wins(old self, self)
+  claim if attempt.heist.status is :won {
+    has_cleared(self, attempt.gallery.id, attempt.heist.pasts.size + 1)
+  }
+
   record = if attempt.heist.status is :won {
     Record { best: attempt.heist.pasts.size + 1 }
   } else {
@@ -48,6 +53,8 @@ pub fn Progress.remember(edit self, attempt: Attempt) {
 
 // Takes in records that are newer than these.
 pub fn Progress.absorb(edit self, newer: Progress) {
+  claim keeps_wins(old self, self) and keeps_wins(newer, self)
+
   for id, record in newer.galleries { @put(id, record) }
 }
 
@@ -58,4 +65,15 @@ fn Progress.put(edit self, id: Str, record: Record) {
 
 fn better(first: Size?, second: Size?) -> Size? {
   if first is some(a) and second is some(b) { min(a, b) } else { first else second }
+}
+
+spec fn has_cleared(progress: Progress, id: Text, loops: Int) -> Bool {
+  progress.galleries.get(id) is some(record) and record.best is some(best) and best <= loops
+}
+
+// Each gallery that was cleared still is, and in no more loops.
+spec fn keeps_wins(before: Progress, after: Progress) -> Bool {
+  every id, record in before.galleries {
+    if record.best is some(loops) { has_cleared(after, id, loops) }
+  }
 }
