@@ -1,5 +1,7 @@
 import ./heist
+import ./security
 import ./solver
+import ./world { World }
 
 test "each gallery's solution wins with its last move, within the gallery's loops" {
   gallery = galleries[each(0..galleries.size)]
@@ -26,6 +28,46 @@ test "devices are on walls, and guards keep to their rounds if they're left alon
     for index, round in gallery.guards {
       expect world.guards[index].pose == round.poses[turn % round.poses.size]
       expect world.is_clear(gallery.plan, world.guards[index].pose.at)
+    }
+  }
+}
+
+// Random moves alone rarely get past the first room, so these follow part of a gallery's solution
+// and then stray from it.
+data Detour { gallery: u8, followed: u8, strayed: List<moves.Move> }
+
+fn Detour.play(self) -> (Gallery, heist.Heist) {
+  chosen = galleries[Int(@gallery) % galleries.size]
+  start = chosen.solution.first_items(Int(@followed) * 7 % chosen.solution.size)
+  (chosen, heist.replay(chosen, start + @strayed))
+}
+
+test "if you keep out of the way, the last loop happens again exactly" (detour: Detour) {
+  (gallery, played) = detour.play()
+  first = played.forecast(gallery)
+  var looped = copy first
+  if not looped.play(gallery, :loop_back) { return }
+
+  second = looped.forecast(gallery)
+  expect second.status is :midnight | :out_of_time
+  for turn, world in second.frames {
+    expect World { ..world, selves: world.selves[..world.you()] } == first.frames[turn]
+  }
+}
+
+test "nobody is caught in a shelter, and nothing ends up inside anything else" (detour: Detour) {
+  (gallery, played) = detour.play()
+  for world in played.forecast(gallery).frames {
+    expect Set.of(world.crates).size == gallery.plan.crates.size
+    guards = world.guards.map(guard => guard.pose.at)
+    for at in world.selves + guards { expect not world.crates.has(at) }
+    for at in world.selves + guards + world.crates {
+      match gallery.plan.tile(at) {
+        :floor | :switch(_) | :stand(_) => {}
+        :door(_) | :locked_door => expect world.open_doors.has(at)
+        :entrance | :exit | :curtain => expect security.catcher(gallery, world, at) is none
+        :wall | :statue => expect false
+      }
     }
   }
 }

@@ -155,3 +155,55 @@ test "the cursor doesn't garble a time on the ruler" {
 test "you're told if an earlier self has made the prize impossible to steal" {
   expect screen_after(room(["S$.E"]), "l\r").contains("Self 1 takes the prize and never gets out")
 }
+
+const every_key = [
+  "h",
+  "j",
+  "k",
+  "l",
+  " ",
+  "w",
+  "\r",
+  "u",
+  "r",
+  "[",
+  "]",
+  "\{",
+  "}",
+  "\x1b[H",
+  "\x1b[F",
+  "v",
+  "?",
+  "b",
+  "\x1b",
+]
+
+test "any keys at any size leave a screen to look at" (
+  index: u8,
+  keys: List<u8>,
+  columns: u8,
+  rows: u8,
+) {
+  var app = App(Progress())
+  gallery = museum.galleries[Int(index) % museum.galleries.size]
+  app.begin(Attempt(gallery, gallery.solution.first_items(Int(index) / 2)))
+  size = (70 + Int(columns) / 2, 15 + Int(rows) / 4)
+  for key in keys.first_items(12) {
+    expect not press(edit app, every_key[Int(key) % every_key.size], size).is_blank()
+  }
+}
+
+test "the longest paradox is told in full on the smallest screen" {
+  screen = screen_after(room(["Sx..", "...."]), " ".repeat(20) + "l\rjllk\r", (80, 17))
+  told = screen.words().list().join(" ")
+  expect told.contains(
+    "PARADOX at 11:59:45 (turn 21): Self 1 can't push the crate east, because there's no room "
+      + "behind the crate. Press u to undo, or v for a solution."
+  )
+}
+
+test "a paradox names the guard who catches an earlier self" {
+  // You set off the north camera, and Rudi's way there is past the switch that Self 1 is on.
+  screen = screen_after(museum.galleries[5], "kklll\rkkhhlljj   ")
+  expect screen.contains("PARADOX at 11:57:45 (turn 9): Self 1 is caught by Rudi")
+}
