@@ -15,3 +15,36 @@
 5. Rewinding puts everything back exactly as it was. Scrubbing, or watching the solution, changes
    nothing in my attempt.
 6. I never lose a gallery that I've cleared.
+
+## Other rules
+A turn:
+- A turn is five seconds. The selves act, earliest first and you last. Then the guards move, the
+  doors follow their switches, and anyone in a guard's sight or a beam is caught.
+- An earlier self that's held up gets another try after the others have acted.
+- A step that's blocked still takes its turn, and is replayed as a wait.
+- Selves pass through one another, and so do guards. Stepping onto a guard gets you caught.
+- If you and an earlier self are caught in the same turn, it's told as a paradox.
+
+Loops:
+- If you'd be caught, or cause a paradox, while you wait for midnight, the loop back doesn't happen.
+- An escape counts only once your earlier selves have got through to midnight.
+- Only you can escape. Nothing can be put down or handed over.
+- Enter does nothing before a loop's first turn. A move or an undo while you're scrubbing only
+  returns to the present.
+
+The museum:
+- A door is open while a self, a guard or a crate is on its switch or in the doorway. The locked
+  door opens when the key's holder walks into it, and stays open.
+- Guards and crates can't enter the entrance, the exit or a curtain, and nothing sees into them.
+- A guard sees five cells straight ahead. Walls, statues, shut doors and crates block sight and beams.
+- A guard goes as near to an alarm as they can, looks each way, and takes up their round where they
+  left it. A guard whose round is blocked waits.
+- A camera catches nobody, and calls every guard. That outranks a whistle, and a guard in headphones
+  hears only that.
+
+Progress:
+- A gallery opens when the one before it is cleared. Watching a solution clears nothing.
+- Each gallery keeps its fewest loops and its unfinished attempt. If two copies of the game play the
+  same gallery, the later save's attempt is the one that's kept.
+- A save file that can't be read stops the game from starting, and is left alone. A save that fails
+  is shown and tried again.
