@@ -86,9 +86,6 @@ fn repeat_deeds(plan: Plan, edit world: World, script: [Deed], edit is_done: Lis
   claim has_advanced(script, old world, old is_done, world, is_done)
 
   while next_to_act(plan, world, script, is_done) is some(who) {
-    invariant is_done.size == script.size and world.selves.size == old world.selves.size
-    invariant has_advanced(script, old world, old is_done, world, is_done)
-
     deeds.perform(plan, edit world, who, script[who])
     is_done[who] = true
   }
