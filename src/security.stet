@@ -4,6 +4,7 @@ import ./gallery { Gallery }
 import ./grid { Cell, Direction }
 import ./plan { Plan }
 import ./rounds { Pose }
+import ./truth
 import ./world { World }
 
 // How many cells ahead a guard can see.
@@ -17,6 +18,14 @@ pub type Catcher = guard(Size) | laser
 
 // Returns who or what would catch a self that's standing at `at`.
 pub fn catcher(gallery: Gallery, world: World, at: Cell) -> Catcher? {
+  claim (result is none) == truth.is_safe(gallery, world, at)
+  claim if result is some(found) { truth.catches(gallery, world, found, at) }
+
+  // Nothing sees into a shelter.
+  claim if truth.is_shelter(gallery.plan, at) and result is not none {
+    any guard in world.guards { guard.pose.at == at }
+  }
+
   plan = gallery.plan
   for index, guard in world.guards {
     if guard.pose.at == at or sight_line(plan, world, guard.pose).has(at) { return :guard(index) }
@@ -30,16 +39,28 @@ pub fn catcher(gallery: Gallery, world: World, at: Cell) -> Catcher? {
 }
 
 pub fn is_on(plan: Plan, world: World, laser: Laser) -> Bool {
+  claim result == truth.is_lit(plan, world, laser)
+
   is_cut = laser.cut_by is some(circuit) and world.is_pressed(plan, circuit)
   laser.is_due(world.turn) and not is_cut
 }
 
 // Returns the cells that a laser crosses when it's on.
 pub fn beam(floor_plan: Plan, world: World, laser: Laser) -> List<Cell> {
-  ray(floor_plan, world, laser.at, laser.facing, plan.width)
+  claim every at: Cell {
+    result.has(at) == truth.is_in_line(floor_plan, world, laser.at, laser.facing, at)
+  }
+
+  cells = ray(floor_plan, world, laser.at, laser.facing, plan.width)
+
+  // The range never cuts a beam short, since even its first cell has to be inside the plan.
+  prove truth.steps_ahead(laser.at, laser.facing, laser.at.next(laser.facing)) == 1
+  cells
 }
 
 pub fn sight_line(plan: Plan, world: World, pose: Pose) -> List<Cell> {
+  claim every at: Cell { result.has(at) == truth.sees(plan, world, pose, at) }
+
   if pose.is_dozing { [] } else { ray(plan, world, pose.at, pose.facing, guard_range) }
 }
 
@@ -68,9 +89,22 @@ pub fn camera_view(plan: Plan, world: World, camera: Camera) -> List<Cell> {
 }
 
 // Returns the cells in front of `from`, as far as the first thing that's in the way.
-fn ray(plan: Plan, world: World, from: Cell, direction: Direction, range: Int) -> List<Cell> {
+fn ray(plan: Plan, world: World, from: Cell, direction: Direction, range: Size) -> List<Cell> {
+  claim every at: Cell {
+    result.has(at)
+      == (truth.is_in_line(plan, world, from, direction, at)
+        and truth.steps_ahead(from, direction, at) <= range)
+  }
+
   var cells = List<Cell>(), at = from.next(direction)
   while cells.size < range and world.is_clear(plan, at) {
+    invariant cells.size <= range and truth.steps_ahead(from, direction, at) == cells.size + 1
+    invariant every passed: Cell {
+      cells.has(passed) == (1 <= truth.steps_ahead(from, direction, passed) <= cells.size)
+    }
+
+    invariant every passed in cells { truth.is_open_floor(plan, world, passed) }
+
     cells.push(at)
     at = at.next(direction)
   }

@@ -1,9 +1,15 @@
 // What it means for a self to be able to do a deed, and to have done it. The claims about paradoxes
 // are stated in these terms, which are kept apart from the code that they judge.
 import ./deeds { Deed, Obstacle }
+import ./devices { Laser }
+import ./gallery { Gallery }
 import ./grid { Cell, Direction }
-import ./plan { Plan }
+import ./plan { Circuit, Plan }
+import ./rounds { Pose }
+import ./security { Catcher }
 import ./world { World }
+
+part truth/sight
 
 pub spec fn can_do(plan: Plan, world: World, who: Int, deed: Deed) -> Bool {
   from = world.selves[who]

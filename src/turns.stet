@@ -32,7 +32,7 @@ pub fn play(gallery: Gallery, edit world: World, script: [Deed], action: Action)
   claim if result.paradox is none {
     every who in 0..script.size {
       truth.has_done(world, who, (old world).selves[who], script[who])
-        and security.catcher(gallery, world, world.selves[who]) is none
+        and truth.is_safe(gallery, world, world.selves[who])
     }
   }
 
@@ -46,7 +46,7 @@ pub fn play(gallery: Gallery, edit world: World, script: [Deed], action: Action)
           and paradox.at == (old world).selves[paradox.who]
           and not truth.can_do(gallery.plan, world, paradox.who, deed)
           and truth.explains(gallery.plan, world, paradox.who, deed, obstacle)
-        :caught(catcher) => security.catcher(gallery, world, paradox.at) == catcher
+        :caught(catcher) => truth.catches(gallery, world, catcher, paradox.at)
       }
   }
 
