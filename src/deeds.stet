@@ -78,6 +78,8 @@ fn has_room_for_crate(plan: Plan, world: World, at: Cell) -> Bool {
 
 // Does a deed that nothing stops.
 pub fn perform(plan: Plan, edit world: World, who: Who, deed: Deed) {
+  claim truth.is_effect(plan, old world, who, deed, world)
+
   to = deed.destination(world.selves[who])
   world.selves[who] = to
   if plan.tile(to) is :locked_door { world.open_doors.push_unique(to) }

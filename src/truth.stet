@@ -7,9 +7,10 @@ import ./grid { Cell, Direction }
 import ./plan { Circuit, Plan }
 import ./rounds { Pose }
 import ./security { Catcher }
+import ./turns { Paradox }
 import ./world { World }
 
-part truth/sight
+part truth/sight, truth/turn
 
 pub spec fn can_do(plan: Plan, world: World, who: Int, deed: Deed) -> Bool {
   from = world.selves[who]
@@ -64,11 +65,45 @@ pub spec fn explains(plan: Plan, world: World, who: Int, deed: Deed, obstacle: O
   }
 }
 
-// A self that was at `from` is where the deed takes it, and has whatever it picked up.
+// The deed has had all of its effect, and nothing else has changed.
+pub spec fn is_effect(plan: Plan, before: World, who: Int, deed: Deed, after: World) -> Bool {
+  0 <= who < before.selves.size == after.selves.size and {
+    at = after.selves[who]
+    has_done(after, who, before.selves[who], deed)
+      and after.selves == before.selves.with_item_at(who, at)
+      and after.turn == before.turn
+      and after.guards == before.guards
+      and after.whistles
+        == (if deed is :whistle { before.whistles + [at] } else { before.whistles })
+      and (deed is :pick_up(_, :key) or after.key_holder == before.key_holder)
+      and (deed is :pick_up(_, :prize) or after.prize_holder == before.prize_holder)
+      and (if deed is :push(direction) {
+        is_pushed(before.crates, at, direction, after.crates)
+      } else {
+        after.crates == before.crates
+      })
+      and if plan.tile(at) is :locked_door and not before.open_doors.has(at) {
+        after.open_doors == before.open_doors + [at]
+      } else {
+        after.open_doors == before.open_doors
+      }
+  }
+}
+
+// The crate that was at `from` has moved one step, and the others haven't.
+spec fn is_pushed(before: [Cell], from: Cell, direction: Direction, after: [Cell]) -> Bool {
+  after.size == before.size and every index, crate in before {
+    if crate == from { is_one_step(from, direction, after[index]) } else { after[index] == crate }
+  }
+}
+
+// A self that was at `from` is where the deed takes it and has whatever it picked up, or its
+// whistle can be heard there.
 pub spec fn has_done(world: World, who: Int, from: Cell, deed: Deed) -> Bool {
   at = world.selves[who]
   match deed {
-    :wait | :whistle => at == from
+    :wait => at == from
+    :whistle => at == from and world.whistles.has(at)
     :walk(direction) | :push(direction) => is_one_step(from, direction, at)
     :pick_up(direction, item) =>
       is_one_step(from, direction, at) and world.holder(item) is some(holder) and holder == who

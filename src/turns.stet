@@ -5,7 +5,7 @@ import ./grid { Cell }
 import ./guards
 import ./plan { Plan }
 import ./security { Catcher }
-import ./truth
+import ./truth { Act, Course }
 import ./world { Who, World }
 
 pub type Cause = stopped(Deed, Obstacle) | caught(Catcher)
@@ -50,45 +50,82 @@ pub fn play(gallery: Gallery, edit world: World, script: [Deed], action: Action)
       }
   }
 
+  // The world changes by those deeds and yours, and then by the museum's move, and in no other way.
+  claim truth.is_turn(gallery, old world, script, result.deed, result.paradox, world)
+
   world.turn += 1
   world.whistles.clear()
   var is_done = List.filled(script.size, false)
-  repeat_deeds(gallery.plan, edit world, script, edit is_done)
+  var course: ProofOnly<Course> = proof_only(Course { start: world, acts: [] })
+  repeat_deeds(gallery.plan, edit world, script, edit is_done, edit course)
 
   you = world.you()
   wanted = deeds.intended(gallery.plan, world, you, action)
   bump = deeds.obstacle(gallery.plan, world, you, wanted)
   deed: Deed = if bump is none { wanted } else { :wait }
-  deeds.perform(gallery.plan, edit world, you, deed)
+  act(gallery.plan, edit world, script, you, deed, edit course)
 
   // You may have cleared the way for a self that was held up.
-  repeat_deeds(gallery.plan, edit world, script, edit is_done)
+  repeat_deeds(gallery.plan, edit world, script, edit is_done, edit course)
   if is_done.find(false) is some(who) {
     obstacle = deeds.obstacle(gallery.plan, world, who, script[who])
       else panic("a self that's held up has an obstacle")
     cause = Cause.stopped(script[who], obstacle)
-    return Report {
-      deed,
-      bump,
-      paradox: Paradox { who, turn: world.turn, at: world.selves[who], cause },
-    }
+    paradox = Paradox { who, turn: world.turn, at: world.selves[who], cause }
+    prove truth.is_turn_by(course, gallery, old world, script, deed, paradox, world)
+    return Report { deed, bump, paradox }
   }
 
   move_museum(gallery, edit world)
-  Report { deed, bump, paradox: first_caught(gallery, world) }
+  paradox = first_caught(gallery, world)
+  prove truth.is_turn_by(course, gallery, old world, script, deed, paradox, world)
+  Report { deed, bump, paradox }
 }
 
 // Lets the earlier selves act, always the earliest that can, until none of those that are left can.
-fn repeat_deeds(plan: Plan, edit world: World, script: [Deed], edit is_done: List<Bool>) {
+fn repeat_deeds(
+  plan: Plan,
+  edit world: World,
+  script: [Deed],
+  edit is_done: List<Bool>,
+  edit course: ProofOnly<Course>,
+) {
   require is_done.size == script.size and script.size < world.selves.size
   claim is_done.size == script.size and world.selves.size == old world.selves.size
   claim world.turn == old world.turn
   claim has_advanced(script, old world, old is_done, world, is_done)
+  proved require course.follows(plan, script) and course.end() == world
+  claim course.follows(plan, script) and course.end() == world and course.start == old course.start
+  claim has_recorded(old course, old is_done, course, is_done)
 
   while next_to_act(plan, world, script, is_done) is some(who) {
-    deeds.perform(plan, edit world, who, script[who])
+    invariant has_advanced(script, old world, old is_done, world, is_done)
+    invariant course.follows(plan, script) and course.end() == world
+    invariant has_recorded(old course, old is_done, course, is_done)
+
+    act(plan, edit world, script, who, script[who], edit course)
     is_done[who] = true
   }
+}
+
+// Does a deed, and adds it to the course of the turn, which only the proofs keep.
+fn act(
+  plan: Plan,
+  edit world: World,
+  script: [Deed],
+  who: Who,
+  deed: Deed,
+  edit course: ProofOnly<Course>,
+) {
+  proved require course.follows(plan, script) and course.end() == world
+  proved require who < world.selves.size and truth.can_do(plan, world, who, deed)
+  proved require who >= script.size or deed == script[who]
+  claim truth.is_effect(plan, old world, who, deed, world)
+  claim course.follows(plan, script) and course.start == old course.start
+  claim course.acts == old course.acts + [Act { who, deed, after: world }]
+
+  deeds.perform(plan, edit world, who, deed)
+  course = proof_only(Course { ..course, acts: course.acts + [Act { who, deed, after: world }] })
 }
 
 fn next_to_act(plan: Plan, world: World, script: [Deed], is_done: [Bool]) -> Who? {
@@ -107,16 +144,32 @@ spec fn has_advanced(
   after: World,
   is_done: [Bool],
 ) -> Bool {
-  truth.keeps_items(before, after) and every who in 0..script.size {
-    if is_done[who] and not was_done[who] {
-      truth.has_done(after, who, before.selves[who], script[who])
-    } else {
-      is_done[who] == was_done[who] and after.selves[who] == before.selves[who]
+  truth.keeps_items(before, after)
+    and before.whistles.is_prefix_of(after.whistles)
+    and every who in 0..script.size {
+      if is_done[who] and not was_done[who] {
+        truth.has_done(after, who, before.selves[who], script[who])
+      } else {
+        is_done[who] == was_done[who] and after.selves[who] == before.selves[who]
+      }
     }
-  }
+}
+
+// The course has gained one act for each earlier self that has acted in between, and no others.
+spec fn has_recorded(before: Course, was_done: [Bool], after: Course, is_done: [Bool]) -> Bool {
+  you = is_done.size
+  was_done.size == you
+    and after.times_acted(you) == before.times_acted(you)
+    and (every act in after.acts { act.who < you or before.acts.has(act) })
+    and every who in 0..you {
+      after.times_acted(who) - before.times_acted(who)
+        == if is_done[who] and not was_done[who] { 1 } else { 0 }
+    }
 }
 
 fn move_museum(gallery: Gallery, edit world: World) {
+  claim truth.is_museum_move(old world, world)
+
   for index, round in gallery.guards {
     world.guards[index] = guards.moved(gallery.plan, world, round, world.guards[index])
   }
@@ -130,6 +183,16 @@ fn move_museum(gallery: Gallery, edit world: World) {
 
 // Returns the paradox of the earliest self that's caught, if one of your earlier selves is.
 fn first_caught(gallery: Gallery, world: World) -> Paradox? {
+  claim if result is some(Paradox { who, turn, at, cause }) {
+    who < world.selves.size - 1
+      and turn == world.turn
+      and at == world.selves[who]
+      and cause is :caught(catcher)
+      and truth.catches(gallery, world, catcher, at)
+  } else {
+    every who in 0..world.selves.size - 1 { truth.is_safe(gallery, world, world.selves[who]) }
+  }
+
   for who in 0..world.you() {
     at = world.selves[who]
     if security.catcher(gallery, world, at) is some(catcher) {

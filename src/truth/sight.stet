@@ -3,6 +3,7 @@ part of truth
 
 // This guard, or some laser, catches whoever is at `at`.
 pub spec fn catches(gallery: Gallery, world: World, catcher: Catcher, at: Cell) -> Bool {
+  opaque
   match catcher {
     :guard(index) =>
       index < world.guards.size and is_found_by(gallery.plan, world, world.guards[index].pose, at)
@@ -12,6 +13,7 @@ pub spec fn catches(gallery: Gallery, world: World, catcher: Catcher, at: Cell) 
 
 // Nothing catches whoever is at `at`.
 pub spec fn is_safe(gallery: Gallery, world: World, at: Cell) -> Bool {
+  opaque
   (every guard in world.guards { not is_found_by(gallery.plan, world, guard.pose, at) })
     and every laser in gallery.lasers { not is_in_beam(gallery.plan, world, laser, at) }
 }
