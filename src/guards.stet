@@ -2,6 +2,7 @@
 import ./grid { Cell, Direction }
 import ./plan { Plan }
 import ./rounds { Pose, Round }
+import ./truth
 import ./world { World }
 
 // A whistle carries this many steps, through walls as well.
@@ -21,6 +22,8 @@ pub data Guard {
 
 // Returns the guard as they are after one more turn.
 pub fn moved(plan: Plan, world: World, round: Round, guard: Guard) -> Guard {
+  claim truth.is_guard_move(plan, world, round, guard, result)
+
   pose = guard.pose
 
   // Someone has walked into them.
@@ -45,6 +48,18 @@ pub fn moved(plan: Plan, world: World, round: Round, guard: Guard) -> Guard {
 // Returns the guard as they are after this turn's alarms. They go to the nearest place where a
 // camera saw someone, or else to the nearest whistle that they hear.
 pub fn alerted(round: Round, guard: Guard, whistles: [Cell], sightings: [Cell]) -> Guard {
+  claim result.pose.at == guard.pose.at and result.pose.facing == guard.pose.facing
+  claim result.beat == guard.beat and truth.is_woken(round, whistles, result)
+
+  // Nothing but a real alarm draws a guard, and a camera outranks a whistle.
+  claim result == guard
+    or result.errand is :heading_for(noise)
+      and if sightings.is_empty() {
+        whistles.has(noise) and truth.hears(round, guard, noise)
+      } else {
+        sightings.has(noise)
+      }
+
   at = guard.pose.at
   heard = whistles.filter(whistle => whistle.distance(at) <= earshot and not round.wears_headphones)
   alarms = if sightings.is_empty() { heard[..] } else { sightings }
@@ -67,12 +82,19 @@ fn search(guard: Guard, turns_left: Int) -> Guard {
 // Returns the first step of a shortest walk to `goal`, or if there's no way there, to the nearest
 // cell that can be reached. Returns none if that's `from`. Ties go north, east, south, west.
 fn first_step(floor_plan: Plan, world: World, from: Cell, goal: Cell) -> Direction? {
+  claim if result is some(direction) { can_step(floor_plan, world, from, direction) }
+
   var is_seen = [false; plan.width * plan.height]
   var frontier = Deque<(Cell, Direction?)>()
   var best_distance = from.distance(goal), best: Direction? = none
   is_seen[plan.index(from)] = true
   frontier.push_back((from, none))
   while best_distance > 0 and frontier.pop_front() is some((at, first)) {
+    invariant if best is some(step) { can_step(floor_plan, world, from, step) }
+    invariant every (place, way) in frontier {
+      if way is some(step) { can_step(floor_plan, world, from, step) } else { place == from }
+    }
+
     if at.distance(goal) < best_distance { (best_distance, best) = (at.distance(goal), first) }
     for direction in Direction.all {
       next = at.next(direction)
@@ -83,4 +105,10 @@ fn first_step(floor_plan: Plan, world: World, from: Cell, goal: Cell) -> Directi
   }
 
   best
+}
+
+spec fn can_step(floor_plan: Plan, world: World, from: Cell, direction: Direction) -> Bool {
+  every to: Cell {
+    if truth.steps_ahead(from, direction, to) == 1 { truth.is_open_floor(floor_plan, world, to) }
+  }
 }

@@ -28,6 +28,7 @@ pub type Plan {
   // Where the crates are when a loop begins.
   pub readonly crates: List<Cell>,
 } where tiles.size == width * height
+  claim every at: Cell { @doors.has(at) == is_door(@tiles, at) }
 
 table tile_for(symbol: u8) -> Tile? {
   '#'  => :wall
@@ -61,7 +62,24 @@ pub fn Plan.new(drawing: Str) -> Plan {
     }
   }
 
-  Plan { doors: cells.filter(at => tiles[index(at)] is :door(_) | :locked_door), tiles, crates }
+  Plan { doors: doors_in(tiles), tiles, crates }
+}
+
+fn doors_in(tiles: [Tile]) -> List<Cell> {
+  require tiles.size == width * height
+  claim every at: Cell { result.has(at) == is_door(tiles, at) }
+
+  prove every at in cells { is_inside(at) }
+  prove every i in 0..width * height { cells[i].x == i % width and cells[i].y == i / width }
+  prove every at: Cell {
+    if is_inside(at) { cells[index(at)] == at }
+  }
+
+  cells.filter(at => tiles[index(at)] is :door(_) | :locked_door)
+}
+
+spec fn is_door(tiles: [Tile], at: Cell) -> Bool {
+  is_inside(at) and tiles.get(at.y * width + at.x) is some(tile) and tile is :door(_) | :locked_door
 }
 
 // Every cell inside the outer wall, in reading order.
@@ -70,8 +88,10 @@ pub const cells: List<Cell> = List.filled_by(width * height, i => cell(i % width
 // Returns a cell's place in `cells`.
 pub fn index(at: Cell) -> Int { at.y * width + at.x }
 
+fn is_inside(at: Cell) -> Bool { 0 <= at.x < width and 0 <= at.y < height }
+
 pub fn Plan.tile(self, at: Cell) -> Tile {
-  if 0 <= at.x < width and 0 <= at.y < height { @tiles[index(at)] } else { :wall }
+  if is_inside(at) { @tiles[index(at)] } else { :wall }
 }
 
 pub fn Plan.find(self, tile: Tile) -> Cell? { cells.first_where(at => @tile(at) == tile) }

@@ -4,13 +4,14 @@ import ./deeds { Deed, Obstacle }
 import ./devices { Laser }
 import ./gallery { Gallery }
 import ./grid { Cell, Direction }
+import ./guards { Guard }
 import ./plan { Circuit, Plan }
-import ./rounds { Pose }
+import ./rounds { Pose, Round }
 import ./security { Catcher }
 import ./turns { Paradox }
 import ./world { World }
 
-part truth/sight, truth/turn
+part truth/sight, truth/museum, truth/turn
 
 pub spec fn can_do(plan: Plan, world: World, who: Int, deed: Deed) -> Bool {
   from = world.selves[who]

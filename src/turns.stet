@@ -168,7 +168,8 @@ spec fn has_recorded(before: Course, was_done: [Bool], after: Course, is_done: [
 }
 
 fn move_museum(gallery: Gallery, edit world: World) {
-  claim truth.is_museum_move(old world, world)
+  claim truth.is_museum_move(gallery, old world, world)
+  claim world == World { ..old world, guards: world.guards, open_doors: world.open_doors }
 
   for index, round in gallery.guards {
     world.guards[index] = guards.moved(gallery.plan, world, round, world.guards[index])

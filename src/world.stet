@@ -3,6 +3,7 @@ import ./gallery { Gallery }
 import ./grid { Cell }
 import ./guards { Guard }
 import ./plan { Circuit, Item, Plan }
+import ./truth
 
 // One of your selves, counted from 0 for the earliest. The last one is you.
 pub type Who = Size
@@ -65,6 +66,9 @@ pub fn World.has_escaped(self, plan: Plan) -> Bool {
 }
 
 pub fn World.move_doors(edit self, plan: Plan) {
+  claim truth.follows_switches(plan, old @open_doors, self)
+  claim self == World { ..old self, open_doors: @open_doors }
+
   @open_doors = plan.doors.filter(at => match plan.tile(at) {
     // A door never shuts on anything.
     :door(circuit) => @is_pressed(plan, circuit) or @is_occupied(at)

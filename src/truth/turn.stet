@@ -63,7 +63,8 @@ pub spec fn is_turn_by(
         and course.times_acted(who) == 0
         and every other in 0..you { course.times_acted(other) <= 1 }
     } else {
-      is_museum_move(course.end(), after) and every who in 0..you { course.times_acted(who) == 1 }
+      is_museum_move(gallery, course.end(), after)
+        and every who in 0..you { course.times_acted(who) == 1 }
     }
 }
 
@@ -72,9 +73,4 @@ spec fn is_next_turn(before: World, after: World) -> Bool {
   after.turn == before.turn + 1
     and after.whistles.size == 0
     and after == World { ..before, turn: after.turn, whistles: after.whistles }
-}
-
-// Only the guards and the doors have moved.
-pub spec fn is_museum_move(before: World, after: World) -> Bool {
-  after == World { ..before, guards: after.guards, open_doors: after.open_doors }
 }
