@@ -23,6 +23,7 @@ pub data Guard {
 // Returns the guard as they are after one more turn.
 pub fn moved(plan: Plan, world: World, round: Round, guard: Guard) -> Guard {
   claim truth.is_guard_move(plan, world, round, guard, result)
+  claim truth.keeps_course(guard.errand, result.errand)
 
   pose = guard.pose
 
@@ -49,16 +50,19 @@ pub fn moved(plan: Plan, world: World, round: Round, guard: Guard) -> Guard {
 // camera saw someone, or else to the nearest whistle that they hear.
 pub fn alerted(round: Round, guard: Guard, whistles: [Cell], sightings: [Cell]) -> Guard {
   claim result.pose.at == guard.pose.at and result.pose.facing == guard.pose.facing
-  claim result.beat == guard.beat and truth.is_woken(round, whistles, result)
-
-  // Nothing but a real alarm draws a guard, and a camera outranks a whistle.
-  claim result == guard
-    or result.errand is :heading_for(noise)
+  claim result.beat == guard.beat
+  claim if sightings.is_empty()
+      and not any whistle in whistles { truth.hears(round, guard, whistle) } {
+    result == guard
+  } else {
+    not result.pose.is_dozing
+      and result.errand is :heading_for(noise)
       and if sightings.is_empty() {
         whistles.has(noise) and truth.hears(round, guard, noise)
       } else {
         sightings.has(noise)
       }
+  }
 
   at = guard.pose.at
   heard = whistles.filter(whistle => whistle.distance(at) <= earshot and not round.wears_headphones)

@@ -66,26 +66,56 @@ pub fn sight_line(plan: Plan, world: World, pose: Pose) -> List<Cell> {
 
 // Returns where the cameras can see a self.
 pub fn sightings(gallery: Gallery, world: World) -> List<Cell> {
+  claim every at: Cell { result.has(at) == truth.is_sighted(gallery, world, at) }
+
   gallery.cameras.flat_map(
     camera => camera_view(gallery.plan, world, camera).filter(at => world.selves.has(at))
   )
 }
 
 pub fn camera_view(plan: Plan, world: World, camera: Camera) -> List<Cell> {
+  claim every at: Cell { result.has(at) == truth.films(plan, world, camera, at) }
+
   ahead = camera.facing(world.turn)
   right = ahead.clockwise()
   var cells = List<Cell>()
-  for depth in 1..=camera_range {
+  for depth in 1..camera_range + 1 {
+    invariant is_view_before(plan, world, camera, ahead, depth, 1 - depth, cells)
+
     for side in 1 - depth..depth {
+      invariant is_view_before(plan, world, camera, ahead, depth, side, cells)
+
       at = camera.at.along(ahead, depth).along(right, side)
 
       // A cell is in view only if the next one toward the camera is.
       nearer = at.along(ahead, -1).along(right, -side.sign())
+      prove truth.offset(camera.at, ahead, at) == (depth, side)
+      prove truth.offset(camera.at, ahead, nearer) == (depth - 1, side - side.sign())
+      prove truth.films(plan, world, camera, at)
+        == (truth.is_open_floor(plan, world, at)
+          and (depth == 1 or truth.films(plan, world, camera, nearer)))
       if world.is_clear(plan, at) and (depth == 1 or cells.has(nearer)) { cells.push(at) }
     }
   }
 
   cells
+}
+
+// The cells are the part of the camera's view that comes before this depth and side.
+spec fn is_view_before(
+  plan: Plan,
+  world: World,
+  camera: Camera,
+  ahead: Direction,
+  depth: Int,
+  side: Int,
+  cells: [Cell],
+) -> Bool {
+  every at: Cell {
+    (at_depth, at_side) = truth.offset(camera.at, ahead, at)
+    is_earlier = at_depth < depth or (at_depth == depth and at_side < side)
+    cells.has(at) == (is_earlier and truth.films(plan, world, camera, at))
+  }
 }
 
 // Returns the cells in front of `from`, as far as the first thing that's in the way.

@@ -1,10 +1,10 @@
 // What it means for a self to be able to do a deed, and to have done it. The claims about paradoxes
 // are stated in these terms, which are kept apart from the code that they judge.
 import ./deeds { Deed, Obstacle }
-import ./devices { Laser }
+import ./devices { Camera, Laser }
 import ./gallery { Gallery }
 import ./grid { Cell, Direction }
-import ./guards { Guard }
+import ./guards { Errand, Guard }
 import ./plan { Circuit, Plan }
 import ./rounds { Pose, Round }
 import ./security { Catcher }

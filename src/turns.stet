@@ -171,14 +171,65 @@ fn move_museum(gallery: Gallery, edit world: World) {
   claim truth.is_museum_move(gallery, old world, world)
   claim world == World { ..old world, guards: world.guards, open_doors: world.open_doors }
 
+  move_guards(gallery, edit world)
+  world.move_doors(gallery.plan)
+  alert_guards(gallery, edit world)
+}
+
+fn move_guards(gallery: Gallery, edit world: World) {
+  claim world == World { ..old world, guards: world.guards }
+  claim gallery.guards.size <= world.guards.size == old world.guards.size
+  claim every index, round in gallery.guards {
+    (before, after) = ((old world).guards[index], world.guards[index])
+    truth.is_guard_move(gallery.plan, old world, round, before, after)
+      and truth.keeps_course(before.errand, after.errand)
+  }
+
   for index, round in gallery.guards {
     world.guards[index] = guards.moved(gallery.plan, world, round, world.guards[index])
   }
+}
 
-  world.move_doors(gallery.plan)
+fn alert_guards(gallery: Gallery, edit world: World) {
+  proved require gallery.guards.size <= world.guards.size
+  claim world == World { ..old world, guards: world.guards }
+  claim world.guards.size == old world.guards.size
+  claim every index, before in old world.guards {
+    after = world.guards[index]
+    after.pose.at == before.pose.at
+      and after.pose.facing == before.pose.facing
+      and after.beat == before.beat
+  }
+
+  claim every index, round in gallery.guards {
+    after = world.guards[index]
+    truth.answers_alarms(gallery, world, round, after)
+      and (after == (old world).guards[index] or truth.is_alarmed(gallery, world, round, after))
+  }
+
   sightings = security.sightings(gallery, world)
+  spec start = world
   for index, round in gallery.guards {
+    invariant world == World { ..start, guards: world.guards }
+      and world.guards.size == start.guards.size
+    invariant every other, before in start.guards {
+      after = world.guards[other]
+      after.pose.at == before.pose.at
+        and after.pose.facing == before.pose.facing
+        and after.beat == before.beat
+        and if other < index {
+          truth.answers_alarms(gallery, start, gallery.guards[other], after)
+            and (after == before or truth.is_alarmed(gallery, start, gallery.guards[other], after))
+        } else {
+          after == before
+        }
+    }
+
     world.guards[index] = guards.alerted(round, world.guards[index], world.whistles, sightings)
+  }
+
+  prove every at: Cell {
+    truth.is_sighted(gallery, world, at) == truth.is_sighted(gallery, start, at)
   }
 }
 

@@ -8,8 +8,10 @@ pub spec fn is_museum_move(gallery: Gallery, before: World, after: World) -> Boo
     and follows_switches(gallery.plan, before.open_doors, after)
     and gallery.guards.size <= after.guards.size == before.guards.size
     and every index, round in gallery.guards {
-      is_guard_move(gallery.plan, before, round, before.guards[index], after.guards[index])
-        and is_woken(round, before.whistles, after.guards[index])
+      (was, guard) = (before.guards[index], after.guards[index])
+      is_guard_move(gallery.plan, before, round, was, guard)
+        and answers_alarms(gallery, after, round, guard)
+        and (keeps_course(was.errand, guard.errand) or is_alarmed(gallery, after, round, guard))
     }
 }
 
@@ -53,10 +55,32 @@ pub spec fn is_guard_move(
     }
 }
 
-// A guard who can hear a whistle is awake, and on their way to an alarm.
-pub spec fn is_woken(round: Round, whistles: [Cell], guard: Guard) -> Bool {
-  every whistle in whistles {
-    if hears(round, guard, whistle) { guard.errand is :heading_for(_) and not guard.pose.is_dozing }
+// A camera sees someone, or this guard hears a whistle.
+pub spec fn is_alarmed(gallery: Gallery, world: World, round: Round, guard: Guard) -> Bool {
+  (any at in world.selves { is_sighted(gallery, world, at) })
+    or any whistle in world.whistles { hears(round, guard, whistle) }
+}
+
+// After an alarm a guard is awake, and heads for a self that a camera sees, or if there's none, for
+// a whistle that they hear.
+pub spec fn answers_alarms(gallery: Gallery, world: World, round: Round, guard: Guard) -> Bool {
+  if not is_alarmed(gallery, world, round, guard) { return true }
+  :heading_for(place) = guard.errand else return false
+  not guard.pose.is_dozing
+    and if any at in world.selves { is_sighted(gallery, world, at) } {
+      is_sighted(gallery, world, place)
+    } else {
+      world.whistles.has(place) and hears(round, guard, place)
+    }
+}
+
+// An errand may go on to its next stage, but no new one begins.
+pub spec fn keeps_course(before: Errand, after: Errand) -> Bool {
+  match before {
+    :on_round => after is :on_round
+    :heading_for(_) => after == before or after is :searching(_)
+    :searching(_) => after is :searching(_) | :returning
+    :returning => after is :returning | :on_round
   }
 }
 

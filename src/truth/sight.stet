@@ -1,4 +1,4 @@
-// What it means to be caught.
+// What it means to be seen, and to be caught.
 part of truth
 
 // This guard, or some laser, catches whoever is at `at`.
@@ -56,6 +56,37 @@ pub spec fn is_in_line(
   distance = steps_ahead(from, direction, at)
   distance >= 1 and every passed: Cell {
     if 1 <= steps_ahead(from, direction, passed) <= distance { is_open_floor(plan, world, passed) }
+  }
+}
+
+// A self is at `at`, and a camera sees it there.
+pub spec fn is_sighted(gallery: Gallery, world: World, at: Cell) -> Bool {
+  world.selves.has(at) and any camera in gallery.cameras { films(gallery.plan, world, camera, at) }
+}
+
+// A camera faces each way for three turns. It sees a cone that's three cells deep, along paths that
+// run straight out from it and then slant.
+pub spec fn films(plan: Plan, world: World, camera: Camera, at: Cell) -> Bool {
+  opaque
+  facing = camera.sweep[world.turn / 3 % camera.sweep.size]
+  (depth, side) = offset(camera.at, facing, at)
+  depth <= 3 and -depth < side < depth and every passed: Cell {
+    (passed_depth, passed_side) = offset(camera.at, facing, passed)
+    left = depth - passed_depth
+    path_side = if side >= 0 { max(side - left, 0) } else { min(side + left, 0) }
+    if 1 <= passed_depth <= depth and passed_side == path_side {
+      is_open_floor(plan, world, passed)
+    }
+  }
+}
+
+// How far ahead one cell is of another, and how far to the right, for someone who faces this way.
+pub spec fn offset(from: Cell, facing: Direction, to: Cell) -> (Int, Int) {
+  match facing {
+    :north => (from.y - to.y, to.x - from.x)
+    :east => (to.x - from.x, to.y - from.y)
+    :south => (to.y - from.y, from.x - to.x)
+    :west => (from.x - to.x, from.y - to.y)
   }
 }
 
