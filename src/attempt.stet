@@ -3,6 +3,7 @@
 import ./gallery { Gallery }
 import ./heist { Heist }
 import ./moves { Move }
+import ./truth
 
 pub type Attempt {
   pub readonly gallery: Gallery,
@@ -11,6 +12,8 @@ pub type Attempt {
 }
   // However an attempt came by its moves, they've played out in the one way that they can.
   claim @heist == heist.replay(@gallery, @moves)
+  // Every turn has gone by the rules, with each earlier self given the deed that it did then.
+  claim truth.is_lawful(@gallery, @heist)
 
 // Makes each of the moves that's allowed when its time comes.
 pub fn Attempt.new(gallery: Gallery, moves: [Move] = []) -> Attempt {

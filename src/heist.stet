@@ -3,6 +3,7 @@ import ./deeds { Action, Deed, Obstacle }
 import ./gallery { Gallery }
 import ./moves { Move }
 import ./security { Catcher }
+import ./truth
 import ./turns { Paradox }
 import ./world { Who, World }
 
@@ -26,11 +27,18 @@ pub type Heist {
   pub readonly bump: Obstacle? = none,
 }
 
-pub fn Heist.new(gallery: Gallery) -> Heist { Heist { frames: [World(gallery, 1)] } }
+pub fn Heist.new(gallery: Gallery) -> Heist {
+  claim truth.is_lawful(gallery, result)
+  claim result.pasts.size == 0 and result.deeds.size == 0
+
+  Heist { frames: [World(gallery, 1)] }
+}
 
 // Returns where these moves lead. This uses no clock and no random numbers, so it's always the
 // same.
 pub fn replay(gallery: Gallery, moves: [Move]) -> Heist uses nothing {
+  claim truth.is_lawful(gallery, result)
+
   var heist = Heist(gallery)
   for move in moves { _ = heist.play(gallery, move) }
 
@@ -52,6 +60,8 @@ pub fn Heist.allows(self, gallery: Gallery, move: Move) -> Bool {
 
 // Returns how this loop would go on if you stood still from now on.
 pub fn Heist.forecast(self, gallery: Gallery) -> Heist {
+  claim if truth.is_lawful(gallery, self) { has_waited(gallery, self, result) }
+
   var future = copy self
   future.wait_for_midnight(gallery)
   future
@@ -59,6 +69,32 @@ pub fn Heist.forecast(self, gallery: Gallery) -> Heist {
 
 // Makes the move if it's allowed, and returns whether it was.
 pub fn Heist.play(edit self, gallery: Gallery, move: Move) -> Bool {
+  claim result == (old self).allows(gallery, move)
+  claim result or self == old self
+  claim if truth.is_lawful(gallery, old self) { truth.is_lawful(gallery, self) }
+
+  // An action is recorded as the deed that it came to, and changes nothing that has happened.
+  claim if result and truth.is_lawful(gallery, old self) and move is :act(action) {
+    turn = old @deeds.size
+    truth.goes_on_to(old self, self)
+      and turn < @deeds.size
+      and (@deeds[turn] is :wait and action is :step(_)
+        or truth.is_meant(action, @deeds[turn], none))
+      and truth.waits_from(self, turn + 1)
+      and (@status is not :playing | :midnight or @deeds.size == turn + 1)
+  }
+
+  // Looping back gives the new earlier self exactly your deeds, and leaves the others theirs. It
+  // only happens if everyone gets through to midnight.
+  claim if result and move is :loop_back {
+    night = (old self).forecast(gallery)
+    if night.status is :midnight {
+      @pasts == night.pasts + [night.deeds] and @deeds.size == 0
+    } else {
+      self == night
+    }
+  }
+
   if not @allows(gallery, move) { return false }
   match move {
     :act(action) => {
@@ -80,12 +116,49 @@ pub fn Heist.play(edit self, gallery: Gallery, move: Move) -> Bool {
 }
 
 fn Heist.wait_for_midnight(edit self, gallery: Gallery) {
-  while @status is :playing { @take_turn(gallery, :wait) }
+  claim if truth.is_lawful(gallery, old self) { has_waited(gallery, old self, self) }
+
+  while @status is :playing {
+    invariant if truth.is_lawful(gallery, old self) {
+      truth.is_lawful(gallery, self)
+        and truth.goes_on_to(old self, self)
+        and truth.waits_from(self, old @deeds.size)
+        and (self == old self or (old @status is :playing and @deeds.size > old @deeds.size))
+        and (not is_out(gallery, old self) or is_out(gallery, self))
+    }
+
+    @take_turn(gallery, :wait)
+  }
+}
+
+// `after` is how the loop ends if you stand still from `before` on.
+spec fn has_waited(gallery: Gallery, before: Heist, after: Heist) -> Bool {
+  truth.is_lawful(gallery, after)
+    and truth.goes_on_to(before, after)
+    and truth.waits_from(after, before.deeds.size)
+    and after.status is not :playing
+    and (if before.status is :playing {
+      after.deeds.size > before.deeds.size
+    } else {
+      after == before
+    })
+    and (not is_out(gallery, before) or is_out(gallery, after))
+}
+
+spec fn is_out(gallery: Gallery, heist: Heist) -> Bool {
+  heist.frames.last() is some(now) and truth.is_out(gallery.plan, now)
 }
 
 fn Heist.take_turn(edit self, gallery: Gallery, action: Action) {
+  proved require @status is :playing
+  claim if truth.is_lawful(gallery, old self) { truth.is_lawful(gallery, self) }
+  claim truth.goes_on_to(old self, self) and @deeds.size == old @deeds.size + 1
+  claim truth.is_meant(action, @deeds[old @deeds.size], @bump)
+  claim if action is :wait and is_out(gallery, old self) { is_out(gallery, self) }
+
   var next = copy @now()
   script = @pasts.map(past => past[@turn()])
+  prove script == truth.script_for(@pasts, @deeds.size)
   report = turns.play(gallery, edit next, script, action)
   @deeds.push(report.deed)
   @bump = report.bump
@@ -103,7 +176,38 @@ fn Heist.take_turn(edit self, gallery: Gallery, action: Action) {
     :out_of_time
   }
 
+  prove truth.ends_as(gallery, @now(), script, report.deed, @status, next)
   @frames.push(next)
+  prove if truth.is_lawful(gallery, old self) { truth.is_lawful(gallery, self) } by {
+    stays_lawful(gallery, old self, script, report.deed, @frames[@frames.size - 1], self)
+  }
+}
+
+// A lawful loop is still lawful after one more turn that goes by the rules.
+proof fn stays_lawful(
+  gallery: Gallery,
+  before: Heist,
+  script: [Deed],
+  deed: Deed,
+  next: World,
+  after: Heist,
+) {
+  require truth.is_lawful(gallery, before) and before.status is :playing
+  require script == truth.script_for(before.pasts, before.deeds.size)
+  require truth.ends_as(gallery, before.frames[before.deeds.size], script, deed, after.status, next)
+  require next.turn == before.deeds.size + 1 and next.selves.size == before.pasts.size + 1
+  require truth.is_due(gallery, before.pasts.size, next, after.status)
+  require after.pasts == before.pasts and after.deeds == before.deeds + [deed]
+  require after.frames == before.frames + [next]
+  claim truth.is_lawful(gallery, after)
+
+  prove every index in 0..before.deeds.size {
+    truth.is_lawful_turn(gallery, before, index) and truth.is_lawful_turn(gallery, after, index)
+  }
+
+  prove after.frames[before.deeds.size] == before.frames[before.deeds.size]
+  prove after.frames[before.deeds.size + 1] == next and after.deeds[before.deeds.size] == deed
+  prove truth.is_lawful_turn(gallery, after, before.deeds.size)
 }
 
 // Returns the self that's been caught, or can't go on.

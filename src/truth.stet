@@ -1,17 +1,18 @@
 // What it means for a self to be able to do a deed, and to have done it. The claims about paradoxes
 // are stated in these terms, which are kept apart from the code that they judge.
-import ./deeds { Deed, Obstacle }
+import ./deeds { Action, Deed, Obstacle }
 import ./devices { Camera, Laser }
 import ./gallery { Gallery }
 import ./grid { Cell, Direction }
 import ./guards { Errand, Guard }
+import ./heist { Heist, Status }
 import ./plan { Circuit, Plan }
 import ./rounds { Pose, Round }
 import ./security { Catcher }
 import ./turns { Paradox }
 import ./world { World }
 
-part truth/sight, truth/museum, truth/turn
+part truth/sight, truth/museum, truth/turn, truth/night
 
 pub spec fn can_do(plan: Plan, world: World, who: Int, deed: Deed) -> Bool {
   from = world.selves[who]
@@ -124,4 +125,14 @@ spec fn is_one_step(from: Cell, direction: Direction, to: Cell) -> Bool {
 pub spec fn keeps_items(before: World, after: World) -> Bool {
   (before.key_holder is none or after.key_holder == before.key_holder)
     and (before.prize_holder is none or after.prize_holder == before.prize_holder)
+}
+
+// The deed is what the player asked for, or else a wait in place of a step that was stopped.
+pub spec fn is_meant(action: Action, deed: Deed, bump: Obstacle?) -> Bool {
+  match deed {
+    :wait => if bump is none { action is :wait } else { action is :step(_) }
+    :whistle => action is :whistle and bump is none
+    :walk(direction) | :push(direction) | :pick_up(direction, _) =>
+      action == :step(direction) and bump is none
+  }
 }

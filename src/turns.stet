@@ -27,28 +27,18 @@ pub fn play(gallery: Gallery, edit world: World, script: [Deed], action: Action)
     uses nothing {
   require script.size == world.selves.size - 1
 
-  // Every earlier self does what it did and isn't caught, unless there's a paradox.
-  claim world.selves.size == old world.selves.size
-  claim if result.paradox is none {
-    every who in 0..script.size {
-      truth.has_done(world, who, (old world).selves[who], script[who])
-        and truth.is_safe(gallery, world, world.selves[who])
-    }
+  // Every earlier self does what it did and isn't caught, unless there's a paradox, which is real.
+  claim world.selves.size == old world.selves.size and world.turn == old world.turn + 1
+  claim if result.paradox is some(paradox) {
+    truth.is_real(gallery, old world, script, paradox, world)
+  } else {
+    truth.all_got_through(gallery, old world, script, world)
   }
 
-  // A paradox names an earlier self, this turn, and a cause that's really there.
-  claim if result.paradox is some(paradox) {
-    paradox.who < script.size
-      and paradox.turn == old world.turn + 1
-      and paradox.at == world.selves[paradox.who]
-      and match paradox.cause {
-        :stopped(deed, obstacle) => deed == script[paradox.who]
-          and paradox.at == (old world).selves[paradox.who]
-          and not truth.can_do(gallery.plan, world, paradox.who, deed)
-          and truth.explains(gallery.plan, world, paradox.who, deed, obstacle)
-        :caught(catcher) => truth.catches(gallery, world, catcher, paradox.at)
-      }
-  }
+  // The deed that's reported is the one that you asked for, and did.
+  claim truth.is_meant(action, result.deed, result.bump)
+  claim truth.has_done(world, script.size, (old world).selves[script.size], result.deed)
+  claim truth.keeps_items(old world, world)
 
   // The world changes by those deeds and yours, and then by the museum's move, and in no other way.
   claim truth.is_turn(gallery, old world, script, result.deed, result.paradox, world)
@@ -146,6 +136,7 @@ spec fn has_advanced(
 ) -> Bool {
   truth.keeps_items(before, after)
     and before.whistles.is_prefix_of(after.whistles)
+    and after.selves[script.size] == before.selves[script.size]
     and every who in 0..script.size {
       if is_done[who] and not was_done[who] {
         truth.has_done(after, who, before.selves[who], script[who])

@@ -1,6 +1,34 @@
 // All that may happen in one turn.
 part of truth
 
+// Every earlier self has done its deed, and isn't caught.
+pub spec fn all_got_through(gallery: Gallery, before: World, script: [Deed], after: World) -> Bool {
+  every who in 0..script.size {
+    has_done(after, who, before.selves[who], script[who])
+      and is_safe(gallery, after, after.selves[who])
+  }
+}
+
+// The paradox names an earlier self, this turn, and a cause that's really there.
+pub spec fn is_real(
+  gallery: Gallery,
+  before: World,
+  script: [Deed],
+  paradox: Paradox,
+  after: World,
+) -> Bool {
+  paradox.who < script.size
+    and paradox.turn == before.turn + 1
+    and paradox.at == after.selves[paradox.who]
+    and match paradox.cause {
+      :stopped(deed, obstacle) => deed == script[paradox.who]
+        and paradox.at == before.selves[paradox.who]
+        and not can_do(gallery.plan, after, paradox.who, deed)
+        and explains(gallery.plan, after, paradox.who, deed, obstacle)
+      :caught(catcher) => catches(gallery, after, catcher, paradox.at)
+    }
+}
+
 // One self's deed, and the world just after it.
 pub spec data Act { who: Int, deed: Deed, after: World }
 
