@@ -1,5 +1,6 @@
 // What it means for a self to be able to do a deed, and to have done it. The claims about paradoxes
 // are stated in these terms, which are kept apart from the code that they judge.
+import ./attempt { Attempt }
 import ./deeds { Action, Deed, Obstacle }
 import ./devices { Camera, Laser }
 import ./gallery { Gallery }
@@ -12,7 +13,7 @@ import ./security { Catcher }
 import ./turns { Paradox }
 import ./world { World }
 
-part truth/sight, truth/museum, truth/turn, truth/night
+part truth/sight, truth/museum, truth/turn, truth/night, truth/promises
 
 pub spec fn can_do(plan: Plan, world: World, who: Int, deed: Deed) -> Bool {
   from = world.selves[who]
