@@ -6,7 +6,7 @@ import ./board
 import ./demo { Demo }
 import ./floor_view
 import ./game { Game }
-import ./heist { Heist, Status }
+import ./heist { Heist }
 import ./moves { Move }
 import ./palette
 import ./timeline_view
@@ -59,12 +59,7 @@ const text_rows = 4
 
 pub fn play(edit app: App, game: Game, rows: Size) {
   forecast = game.forecast()
-  draw(
-    game,
-    forecast,
-    words.message(game.attempt.gallery, game.attempt.heist, forecast, game.shown_turn()),
-    rows,
-  )
+  draw(game, forecast, words.message(game, forecast), rows)
   key_row(if game.cursor is none { playing_keys[..] } else { scrubbing_keys[..] })
 
   if game.attempt.heist.status is :won and ui.is_pressed(:enter) { app.page = :epilogue }
@@ -123,7 +118,7 @@ fn draw(game: Game, forecast: Heist, message: Message, rows: Size) {
     })
   })
 
-  status: Status = if turn == forecast.turn() { forecast.status } else { :playing }
+  status = forecast.status_at(turn)
   ui.canvas((edit area) => floor_view.draw(edit area, gallery, forecast.frames[turn], status))
 
   // The timelines get a ruler unless that would make the floor plan smaller.

@@ -49,6 +49,13 @@ pub fn Heist.now(self) -> read World { @frames[@frames.size - 1] }
 
 pub fn Heist.turn(self) -> Size { @deeds.size }
 
+// Returns how the loop stood after this turn.
+pub fn Heist.status_at(self, turn: Size) -> Status {
+  claim if turn == @deeds.size { result == @status } else { result is :playing }
+
+  if turn == @turn() { @status } else { :playing }
+}
+
 pub fn Heist.has_spare_loop(self, gallery: Gallery) -> Bool { @pasts.size + 1 < gallery.loops }
 
 pub fn Heist.allows(self, gallery: Gallery, move: Move) -> Bool {

@@ -207,3 +207,14 @@ test "a paradox names the guard who catches an earlier self" {
   screen = screen_after(museum.galleries[5], "kklll\rkkhhlljj   ")
   expect screen.contains("PARADOX at 11:57:45 (turn 9): Self 1 is caught by Rudi")
 }
+
+test "a paradox is drawn on its own turn and no other" {
+  // You step off the stand again, so as not to hide the mark on it.
+  gallery = room(["Sk"])
+  expect screen_after(gallery, " l\rlh").contains(each("(xx)", "!!!!"))
+  expect not screen_after(gallery, " l\rlh[").contains(each("(xx)", "!!!!", "PARADOX"))
+
+  // One that's coming is drawn only when the cursor reaches it.
+  expect not screen_after(gallery, "  l\rl]").contains("(xx)")
+  expect screen_after(gallery, "  l\rl]]").contains("(xx)")
+}

@@ -1,10 +1,12 @@
 // Puts what happens in the game into words.
 import ./deeds { Deed, Obstacle }
 import ./gallery { Gallery }
+import ./game { Game }
 import ./heist { Heist }
 import ./moves { Move }
 import ./plan { Circuit, Item }
 import ./security { Catcher }
+import ./truth
 import ./turns { Paradox }
 import ./world { Who, World }
 
@@ -67,7 +69,26 @@ pub data Message { tone: Tone, text: Text }
 
 // Returns the message for the turn that's on the screen. `forecast` is how the loop would go on if
 // you stood still.
-pub fn message(gallery: Gallery, heist: Heist, forecast: Heist, turn: Size) -> Message {
+pub fn message(game: Game, forecast: Heist) -> Message {
+  spec played = game.attempt.heist
+  spec is_present = game.shown_turn() == played.deeds.size
+
+  // A paradox is told on the turn that it happened, with that turn's time, its self and its cause.
+  claim if is_present and played.status is :paradox(broken) {
+    broken.turn == game.shown_turn()
+      and result == announcement(game.attempt.gallery, broken, played.pasts.size)
+  }
+
+  // Nothing is shown as lost or won unless it is.
+  claim (result.tone is :failure)
+    == (is_present and played.status is :paradox(_) | :caught(_) | :out_of_time)
+  claim (result.tone is :success) == (is_present and played.status is :won)
+
+  (gallery, heist, turn) = (game.attempt.gallery, game.attempt.heist, game.shown_turn())
+  if heist.status is :paradox(broken) {
+    proof truth.a_paradox_is_this_turns(game.attempt, broken)
+  }
+
   if turn < heist.turn() {
     ago = (heist.turn() - turn).with_noun("turn", "turns")
     return Message { tone: :calm, text: "This was {ago} ago. Press r to rewind to here." }
@@ -102,7 +123,7 @@ fn status(gallery: Gallery, heist: Heist) -> Message {
     :playing => Message { tone: :calm, text: news(gallery, heist) }
     :midnight => Message { tone: :warning, text: "Midnight strikes. Press Enter to loop back." }
     :out_of_time => ended("Midnight strikes, and the watch has no loops left.")
-    :paradox(broken) => ended("PARADOX at {now}: {paradox(gallery, broken, heist.now().you())}.")
+    :paradox(broken) => announcement(gallery, broken, heist.now().you())
     :caught(by) => ended("CAUGHT by {catcher(gallery, by)} at {now}.")
     :won => Message {
       tone: :success,
@@ -121,6 +142,10 @@ pub fn commentary(heist: Heist, next: Move?) -> Message {
   }
 
   Message { tone: :success, text }
+}
+
+fn announcement(gallery: Gallery, broken: Paradox, you: Who) -> Message {
+  ended("PARADOX at {time(gallery, broken.turn)}: {paradox(gallery, broken, you)}.")
 }
 
 fn ended(reason: Str) -> Message {
