@@ -12,13 +12,26 @@ pub type Attempt {
 }
   // However an attempt came by its moves, they've played out in the one way that they can.
   claim @heist == heist.replay(@gallery, @moves)
+  claim truth.outcome(@gallery, @moves) == @heist and truth.are_allowed(@gallery, @moves)
   // Every turn has gone by the rules, with each earlier self given the deed that it did then.
   claim truth.is_lawful(@gallery, @heist)
 
 // Makes each of the moves that's allowed when its time comes.
 pub fn Attempt.new(gallery: Gallery, moves: [Move] = []) -> Attempt {
+  claim identical(result.gallery, gallery)
+  claim if truth.are_allowed(gallery, moves) { result.moves == moves }
+
   var so_far = Heist(gallery), made = List<Move>()
-  for move in moves {
+  for index, move in moves {
+    invariant truth.outcome(gallery, made) == so_far and truth.are_allowed(gallery, made)
+    invariant if truth.are_allowed(gallery, moves) { made == moves[..index] }
+
+    prove if truth.are_allowed(gallery, moves) {
+      truth.are_allowed(gallery, moves[..index + 1])
+    } by {
+      truth.first_moves_are_allowed(gallery, moves, index + 1)
+    }
+
     if so_far.play(gallery, move) { made.push(move) }
   }
 
@@ -45,25 +58,45 @@ pub fn Attempt.undo(edit self) {
 pub fn Attempt.rewind_to(edit self, turn: Size) {
   claim identical(@gallery, old @gallery)
   claim @moves.size <= old @moves.size and @moves == (old @moves)[..@moves.size]
+  claim if turn < old @heist.deeds.size {
+    is_rewound(old self, turn, self)
+  } else {
+    identical(self, old self)
+  }
 
   if turn >= @heist.turn() { return }
 
   // Each move takes one turn, except that the last one may have run on toward midnight.
-  kept = min(@loop_start() + turn, @moves.size - 1)
-  @set_moves(copy @moves[..kept])
+  proof truth.last_move_goes_on(@gallery, @moves, @heist)
+  earlier = @moves[..@moves.size - 1]
+  start = loop_start(earlier)
+  kept = min(start + turn, earlier.size)
+  proof truth.each_move_takes_a_turn(@gallery, earlier, start, kept)
+  proof truth.first_moves_are_allowed(@gallery, earlier, kept)
+  @set_moves(copy earlier[..kept])
 }
 
-// Returns how many moves were made before this loop began.
-fn Attempt.loop_start(self) -> Size {
-  var start = 0, loops_left = @heist.pasts.size
-  for index, move in @moves {
-    if move is :loop_back and loops_left > 0 { (start, loops_left) = (index + 1, loops_left - 1) }
-  }
+// `after` is the same loop as it was at `turn`, ready to be played on. It's earlier only if that
+// turn came in the middle of the last move's wait for midnight, and then just that move is taken
+// back.
+pub spec fn is_rewound(before: Attempt, turn: Int, after: Attempt) -> Bool {
+  now = after.heist.deeds.size
+  truth.goes_on_to(after.heist, before.heist)
+    and after.heist.status is :playing
+    and after.moves.is_prefix_of(before.moves)
+    and (now == turn or (now < turn and after.moves.size == before.moves.size - 1))
+}
 
-  start
+// Returns how many of the moves were made before their last loop began.
+fn loop_start(moves: [Move]) -> Size {
+  claim truth.is_loop_start(moves, result)
+
+  if moves.find_last_where(move => move is :loop_back) is some(index) { index + 1 } else { 0 }
 }
 
 fn Attempt.set_moves(edit self, take moves: List<Move>) {
+  proved require truth.are_allowed(@gallery, moves)
+
   self = Attempt { heist: heist.replay(@gallery, moves), moves, gallery: @gallery }
 }
 

@@ -38,9 +38,14 @@ pub fn Heist.new(gallery: Gallery) -> Heist {
 // same.
 pub fn replay(gallery: Gallery, moves: [Move]) -> Heist uses nothing {
   claim truth.is_lawful(gallery, result)
+  claim truth.outcome(gallery, moves) == result
 
   var heist = Heist(gallery)
-  for move in moves { _ = heist.play(gallery, move) }
+  for index, move in moves {
+    invariant truth.is_lawful(gallery, heist) and truth.outcome(gallery, moves[..index]) == heist
+
+    _ = heist.play(gallery, move)
+  }
 
   heist
 }
@@ -67,7 +72,8 @@ pub fn Heist.allows(self, gallery: Gallery, move: Move) -> Bool {
 
 // Returns how this loop would go on if you stood still from now on.
 pub fn Heist.forecast(self, gallery: Gallery) -> Heist {
-  claim if truth.is_lawful(gallery, self) { has_waited(gallery, self, result) }
+  claim if truth.is_lawful(gallery, self) { truth.is_lawful(gallery, result) }
+  claim has_waited(gallery, self, result) and result.status is not :playing
 
   var future = copy self
   future.wait_for_midnight(gallery)
@@ -81,7 +87,7 @@ pub fn Heist.play(edit self, gallery: Gallery, move: Move) -> Bool {
   claim if truth.is_lawful(gallery, old self) { truth.is_lawful(gallery, self) }
 
   // An action is recorded as the deed that it came to, and changes nothing that has happened.
-  claim if result and truth.is_lawful(gallery, old self) and move is :act(action) {
+  claim if result and move is :act(action) {
     turn = old @deeds.size
     truth.goes_on_to(old self, self)
       and turn < @deeds.size
@@ -123,33 +129,26 @@ pub fn Heist.play(edit self, gallery: Gallery, move: Move) -> Bool {
 }
 
 fn Heist.wait_for_midnight(edit self, gallery: Gallery) {
-  claim if truth.is_lawful(gallery, old self) { has_waited(gallery, old self, self) }
+  claim if truth.is_lawful(gallery, old self) { truth.is_lawful(gallery, self) }
+  claim has_waited(gallery, old self, self) and @status is not :playing
 
   while @status is :playing {
-    invariant if truth.is_lawful(gallery, old self) {
-      truth.is_lawful(gallery, self)
-        and truth.goes_on_to(old self, self)
-        and truth.waits_from(self, old @deeds.size)
-        and (self == old self or (old @status is :playing and @deeds.size > old @deeds.size))
-        and (not is_out(gallery, old self) or is_out(gallery, self))
-    }
+    invariant if truth.is_lawful(gallery, old self) { truth.is_lawful(gallery, self) }
+    invariant has_waited(gallery, old self, self)
 
     @take_turn(gallery, :wait)
   }
 }
 
-// `after` is how the loop ends if you stand still from `before` on.
+// You've stood still since `before`. If you were out with the prize, there's no next loop.
 spec fn has_waited(gallery: Gallery, before: Heist, after: Heist) -> Bool {
-  truth.is_lawful(gallery, after)
-    and truth.goes_on_to(before, after)
-    and truth.waits_from(after, before.deeds.size)
-    and after.status is not :playing
-    and (if before.status is :playing {
-      after.deeds.size > before.deeds.size
-    } else {
-      after == before
-    })
-    and (not is_out(gallery, before) or is_out(gallery, after))
+  after == before
+    or (before.status is :playing
+      and truth.goes_on_to(before, after)
+      and truth.waits_from(after, before.deeds.size)
+      and after.deeds.size > before.deeds.size
+      and (not is_out(gallery, before)
+        or (is_out(gallery, after) and after.status is not :midnight)))
 }
 
 spec fn is_out(gallery: Gallery, heist: Heist) -> Bool {
@@ -162,6 +161,7 @@ fn Heist.take_turn(edit self, gallery: Gallery, action: Action) {
   claim truth.goes_on_to(old self, self) and @deeds.size == old @deeds.size + 1
   claim truth.is_meant(action, @deeds[old @deeds.size], @bump)
   claim if action is :wait and is_out(gallery, old self) { is_out(gallery, self) }
+  claim if @status is :midnight { not is_out(gallery, self) }
 
   var next = copy @now()
   script = @pasts.map(past => past[@turn()])

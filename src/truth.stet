@@ -7,13 +7,14 @@ import ./gallery { Gallery }
 import ./grid { Cell, Direction }
 import ./guards { Errand, Guard }
 import ./heist { Heist, Status }
+import ./moves { Move }
 import ./plan { Circuit, Plan }
 import ./rounds { Pose, Round }
 import ./security { Catcher }
 import ./turns { Paradox }
 import ./world { World }
 
-part truth/sight, truth/museum, truth/turn, truth/night, truth/promises
+part truth/sight, truth/museum, truth/turn, truth/night, truth/replay, truth/promises
 
 pub spec fn can_do(plan: Plan, world: World, who: Int, deed: Deed) -> Bool {
   from = world.selves[who]
