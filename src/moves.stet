@@ -26,17 +26,37 @@ table move_for(symbol: u8) -> Move? {
 }
 
 pub fn format(moves: [Move]) -> Text {
+  claim spells(result, moves)
+
   var text = ""
-  for move in moves { text.push_char(Char(symbol_for(move))) }
+  for index, move in moves {
+    invariant spells(text, moves[..index])
+
+    text.push(symbol_for(move))
+  }
+
   text
 }
 
 // Returns none if a symbol isn't a move.
 pub fn parse(text: Str) -> List<Move>? {
+  claim if result is some(read) {
+    spells(text, read)
+  } else {
+    any symbol in text.bytes { move_for(symbol) is none }
+  }
+
   var moves = List<Move>()
   for symbol in text.bytes { moves.push(try move_for(symbol)) }
   moves
 }
+
+// The text has one symbol for each of these moves, which reads as that move.
+pub spec fn spells(text: [u8], moves: [Move]) -> Bool {
+  text.size == moves.size and every index, move in moves { move_for(text[index]) == move }
+}
+
+pub proof fn moves_read_back(moves: [Move]) { claim parse(format(moves)) == moves }
 
 // For moves that are written in the program itself.
 pub fn literal(text: Str) -> List<Move> { parse(text) else panic("these aren't moves: {text}") }

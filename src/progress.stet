@@ -30,15 +30,29 @@ pub fn Progress.is_under_way(self, id: Str) -> Bool {
 
 // Returns the attempt that's under way at a gallery, or a new one.
 pub fn Progress.resume(self, gallery: Gallery) -> Attempt {
+  claim identical(result.gallery, gallery)
+  claim @galleries.has(gallery.id) or result.moves.size == 0
+
+  // An attempt that was kept comes back with the same moves, and so just as it was.
+  claim every kept: Attempt {
+    if identical(kept.gallery, gallery) and has_attempt(self, kept) { result.moves == kept.moves }
+  }
+
   record = @galleries.get(gallery.id) else return Attempt(gallery)
   Attempt(gallery, moves.parse(record.moves) else panic("a record's moves are valid"))
 }
 
 // Keeps an attempt's moves, or if it has been won, how many loops it took.
 pub fn Progress.remember(edit self, attempt: Attempt) {
-  claim keeps_wins(old self, self)
-  claim if attempt.heist.status is :won {
-    has_cleared(self, attempt.gallery.id, attempt.heist.pasts.size + 1)
+  claim keeps_wins(old self, self) and accounts_for(self, attempt)
+
+  // Nothing but a win clears a gallery, and no other gallery's record is touched.
+  claim @best(attempt.gallery.id) == (old self).best(attempt.gallery.id)
+    or (attempt.heist.status is :won
+      and @best(attempt.gallery.id) is some(loops)
+      and loops == attempt.heist.pasts.size + 1)
+  claim every id: Text {
+    id == attempt.gallery.id or @galleries.get(id) == (old @galleries).get(id)
   }
 
   record = if attempt.heist.status is :won {
@@ -55,6 +69,15 @@ pub fn Progress.remember(edit self, attempt: Attempt) {
 pub fn Progress.absorb(edit self, newer: Progress) {
   claim keeps_wins(old self, self) and keeps_wins(newer, self)
 
+  // Each newer attempt replaces the one that was there, and the other galleries are left alone.
+  claim every id: Text {
+    if newer.galleries.get(id) is some(record) {
+      @galleries.get(id) is some(merged) and merged.moves == record.moves
+    } else {
+      @galleries.get(id) == (old @galleries).get(id)
+    }
+  }
+
   for id, record in newer.galleries { @put(id, record) }
 }
 
@@ -67,12 +90,26 @@ fn better(first: Size?, second: Size?) -> Size? {
   if first is some(a) and second is some(b) { min(a, b) } else { first else second }
 }
 
+// The progress has the attempt's win, or if it isn't won, its moves.
+pub spec fn accounts_for(progress: Progress, attempt: Attempt) -> Bool {
+  if attempt.heist.status is :won {
+    has_cleared(progress, attempt.gallery.id, attempt.heist.pasts.size + 1)
+  } else {
+    has_attempt(progress, attempt)
+  }
+}
+
+spec fn has_attempt(progress: Progress, attempt: Attempt) -> Bool {
+  progress.galleries.get(attempt.gallery.id) is some(record)
+    and moves.spells(record.moves, attempt.moves)
+}
+
 spec fn has_cleared(progress: Progress, id: Text, loops: Int) -> Bool {
   progress.galleries.get(id) is some(record) and record.best is some(best) and best <= loops
 }
 
 // Each gallery that was cleared still is, and in no more loops.
-spec fn keeps_wins(before: Progress, after: Progress) -> Bool {
+pub spec fn keeps_wins(before: Progress, after: Progress) -> Bool {
   every id, record in before.galleries {
     if record.best is some(loops) { has_cleared(after, id, loops) }
   }
