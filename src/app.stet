@@ -1,7 +1,7 @@
 // The state of the whole program, and the ways from one screen to another.
 import ./attempt { Attempt }
 import ./demo { Demo }
-import ./game { Game }
+import ./game { Command, Game }
 import ./museum { galleries }
 import ./progress { Progress }
 
@@ -21,9 +21,21 @@ pub type App {
   // The solution, while it's being watched in place of the game.
   pub demo: Demo? = none,
 }
+  // A win that's on the screen is in the progress.
+  claim if @game is some(game) and game.attempt.heist.status is :won {
+    progress.accounts_for(@progress, game.attempt)
+  }
+  claim every method { progress.keeps_wins(old @progress, @progress) }
+  // Each new win is waiting to be saved, and stays so until it has been.
+  claim every method except [mark_saved] {
+    progress.keeps_wins(old @unsaved, @unsaved)
+      and progress.has_new_wins(@unsaved, old @progress, @progress)
+  }
 
 // Starts in the lobby, at the first gallery that hasn't been cleared.
 pub fn App.new(progress: Progress) -> App {
+  claim identical(result.progress, progress)
+
   App {
     progress,
     selected: galleries.find_where(gallery => progress.best(gallery.id) is none) else 0,
@@ -42,6 +54,9 @@ pub fn App.enter_gallery(edit self) {
 
 pub fn App.begin(edit self, attempt: Attempt) {
   @page = if attempt.moves.is_empty() { :briefing } else { none }
+
+  // Saved moves may win, if the gallery has changed since they were made.
+  if attempt.heist.status is :won { record(edit @progress, edit @unsaved, attempt) }
   @game = Game(attempt)
 }
 
@@ -56,13 +71,29 @@ pub fn App.move_on(edit self) {
 }
 
 // Every change to the game goes through here, so that the progress always has it.
-pub fn App.change_game(edit self, change: fn(edit Game)) {
+pub fn App.change_game(edit self, command: Command) {
+  claim if old @game is some(before)
+      and @game is some(after)
+      and after.attempt.moves != before.attempt.moves {
+    progress.accounts_for(@progress, after.attempt)
+      and progress.accounts_for(@unsaved, after.attempt)
+  } else {
+    identical(@progress, old @progress) and identical(@unsaved, old @unsaved)
+  }
+
   edit game = @game else return
   before = copy game.attempt.moves
-  change(edit game)
-  if game.attempt.moves == before { return }
-  @progress.remember(game.attempt)
-  @unsaved.remember(game.attempt)
+  game.apply(command)
+  if game.attempt.moves != before { record(edit @progress, edit @unsaved, game.attempt) }
+}
+
+fn record(edit whole: Progress, edit unsaved: Progress, attempt: Attempt) {
+  claim progress.accounts_for(whole, attempt) and progress.keeps_wins(old whole, whole)
+  claim progress.accounts_for(unsaved, attempt) and progress.keeps_wins(old unsaved, unsaved)
+  claim progress.has_new_wins(unsaved, old whole, whole)
+
+  whole.remember(attempt)
+  unsaved.remember(attempt)
 }
 
 pub fn App.mark_saved(edit self) { (@unsaved, @save_warning) = (Progress(), none) }

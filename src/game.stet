@@ -9,12 +9,28 @@ pub type Game {
   pub readonly cursor: Size? = none,
 }
 
+// Everything that the player can do to a game.
+pub type Command = play(Move) | scrub(turns: Int) | undo | rewind | return_to_present
+
 pub fn Game.new(attempt: Attempt) -> Game { Game { attempt } }
 
 // Returns this loop's past, followed by what would happen if you stood still.
 pub fn Game.forecast(self) -> Heist { @attempt.heist.forecast(@attempt.gallery) }
 
 pub fn Game.shown_turn(self) -> Size { @cursor else @attempt.heist.turn() }
+
+pub fn Game.apply(edit self, command: Command) {
+  claim identical(@attempt.gallery, old @attempt.gallery)
+  claim if command is :scrub(_) | :return_to_present { identical(@attempt, old @attempt) }
+
+  match command {
+    :play(move) => @play(move)
+    :scrub(turns) => @scrub(turns)
+    :undo => @undo()
+    :rewind => @rewind()
+    :return_to_present => @return_to_present()
+  }
+}
 
 // Moves the cursor, and stops it at either end of the timeline.
 pub fn Game.scrub(edit self, turns: Int) {

@@ -64,25 +64,21 @@ pub fn play(edit app: App, game: Game, rows: Size) {
 
   if game.attempt.heist.status is :won and ui.is_pressed(:enter) { app.page = :epilogue }
   for (key, move) in move_keys {
-    if ui.is_pressed(key) { app.change_game((edit current) => current.play(move)) }
+    if ui.is_pressed(key) { app.change_game(:play(move)) }
   }
 
   for (key, turns) in scrub_keys {
-    if ui.is_pressed(key) { app.change_game((edit current) => current.scrub(turns)) }
+    if ui.is_pressed(key) { app.change_game(:scrub(turns)) }
   }
 
-  if ui.is_pressed(:char('u')) or ui.is_pressed(:backspace) {
-    app.change_game((edit current) => current.undo())
-  }
+  if ui.is_pressed(:char('u')) or ui.is_pressed(:backspace) { app.change_game(:undo) }
 
-  if ui.is_pressed(:char('r')) { app.change_game((edit current) => current.rewind()) }
+  if ui.is_pressed(:char('r')) { app.change_game(:rewind) }
   if ui.is_pressed(:char('v')) { app.demo = Demo(game.attempt.gallery) }
   if ui.is_pressed(:char('?')) { app.page = :help }
   if ui.is_pressed(:char('b')) { app.page = :briefing }
   if game.cursor is none and ui.is_pressed(:escape) { app.leave_gallery() }
-  if ui.is_pressed(:escape) {
-    app.change_game((edit current) => current.return_to_present())
-  }
+  if ui.is_pressed(:escape) { app.change_game(:return_to_present) }
 }
 
 // Shows the solution, and returns whether the player wants to go on watching it.

@@ -121,3 +121,14 @@ test "it says so if there's no terminal" with scenarios {
     expect ran.exit_code == 1 and ran.stderr.contains("can't use the terminal")
   })
 }
+
+test "saved moves that turn out to win clear their gallery" with scenarios {
+  on_machine(() => {
+    // The game could have left these, if a later version made the gallery easier.
+    write_file("progress.json", `{"galleries":{"cloakroom":{"moves":">>^^>>/>>>>>>>>>>>>>>>>>"}}}`)
+    game = start()
+    press(game, "\r", "history holds")
+    quit(game)
+    expect read_file("progress.json") == `{"galleries":{"cloakroom":{"best":2,"moves":""}}}`
+  })
+}

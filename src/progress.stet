@@ -114,3 +114,12 @@ pub spec fn keeps_wins(before: Progress, after: Progress) -> Bool {
     if record.best is some(loops) { has_cleared(after, id, loops) }
   }
 }
+
+// `changes` has each win that's in `after` and wasn't in `before`.
+pub spec fn has_new_wins(changes: Progress, before: Progress, after: Progress) -> Bool {
+  every id, record in after.galleries {
+    if record.best is some(loops) {
+      has_cleared(before, id, loops) or has_cleared(changes, id, loops)
+    }
+  }
+}
