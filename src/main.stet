@@ -22,7 +22,18 @@ const time_to_stop = 5s
 
 const save_interval = 250ms
 
+// Nothing writes to a file but a save, and nothing counts as saved until a save of it has
+// succeeded.
+claim never uses files except [files.read, saves.usual_path, saves.save]
+claim never uses App.mark_saved except [save_changes]
+
 fn save_changes(path: Path, edit app: App) {
+  claim before App.mark_saved(marked) {
+    last saves.save(_, changes) returned _ and identical(changes, marked.unsaved)
+  }
+
+  claim if succeeds { app.unsaved.is_empty() } else { identical(app, old app) }
+
   if app.unsaved.is_empty() { return }
   saves.save(path, app.unsaved)
   app.mark_saved()
@@ -37,6 +48,9 @@ fn autosave(path: Path, edit app: App) {
 
 // Takes over the terminal, runs the view until it ends, and then puts the terminal back.
 fn run_on_screen(path: Path, edit app: App) -> ui.Ending {
+  // No screen starts the program's state afresh, which would drop what's waiting to be saved.
+  claim never uses App.new
+
   // Esc and a quick second key are two keys here, and the mouse is left for selecting text.
   options = ui.Options { uses_alt: false, uses_mouse: false }
   (ending, received) = terminal.full_screen(time_to_stop, screen => with ScreenIo = screen.io() {
@@ -51,7 +65,24 @@ fn run_on_screen(path: Path, edit app: App) -> ui.Ending {
   ending
 }
 
+// Returns whether all of the progress is saved, and says so if it isn't.
+fn save_before_exit(path: Path, edit app: App) -> Bool {
+  claim result == app.unsaved.is_empty()
+
+  save_changes(path, edit app) catch e {
+    _ = io.report(1, "timeloop: can't save your progress: {e}")
+    return false
+  }
+
+  true
+}
+
 fn main() -> u8 {
+  // However the game ends, what's waiting is saved, or else the program fails.
+  claim after run_on_screen(_, _) returned _ { save_before_exit called }
+  claim after run_on_screen(_, _) failed _ { save_before_exit called }
+  claim if save_before_exit returned false { result == 1 }
+
   options = cli.read<Options>("timeloop") catch e { return cli.report(e) }
   path = (options.save?.path() else saves.usual_path()) catch e {
     return io.report(1, "timeloop: there's nowhere to keep progress: {e}")
@@ -63,13 +94,12 @@ fn main() -> u8 {
 
   var app = App(progress)
   ending = run_on_screen(path, edit app) catch e {
+    // The terminal may have failed only as it was being put back, after a game.
+    _ = save_before_exit(path, edit app)
     return io.report(1, "timeloop: can't use the terminal: {e}")
   }
 
-  save_changes(path, edit app) catch e {
-    return io.report(1, "timeloop: can't save your progress: {e}")
-  }
-
+  if not save_before_exit(path, edit app) { return 1 }
   match ending {
     :quit => 0
     :interrupted => 130  // as a shell reports Ctrl-C

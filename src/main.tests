@@ -132,3 +132,13 @@ test "saved moves that turn out to win clear their gallery" with scenarios {
     expect read_file("progress.json") == `{"galleries":{"cloakroom":{"best":2,"moves":""}}}`
   })
 }
+
+test "a win is saved if the input ends just after it" with scenarios {
+  on_machine(() => {
+    game = start()
+    game.type_text(win_cloakroom)
+    game.close_input()
+    expect game.wait_for_exit(6s) == 130
+    expect read_file("progress.json") == `{"galleries":{"cloakroom":{"best":2,"moves":""}}}`
+  })
+}

@@ -67,15 +67,9 @@ pub fn Progress.remember(edit self, attempt: Attempt) {
 
 // Takes in records that are newer than these.
 pub fn Progress.absorb(edit self, newer: Progress) {
-  claim keeps_wins(old self, self) and keeps_wins(newer, self)
-
-  // Each newer attempt replaces the one that was there, and the other galleries are left alone.
+  claim keeps_wins(old self, self) and takes_in(self, newer)
   claim every id: Text {
-    if newer.galleries.get(id) is some(record) {
-      @galleries.get(id) is some(merged) and merged.moves == record.moves
-    } else {
-      @galleries.get(id) == (old @galleries).get(id)
-    }
+    newer.galleries.has(id) or @galleries.get(id) == (old @galleries).get(id)
   }
 
   for id, record in newer.galleries { @put(id, record) }
@@ -121,5 +115,12 @@ pub spec fn has_new_wins(changes: Progress, before: Progress, after: Progress) -
     if record.best is some(loops) {
       has_cleared(before, id, loops) or has_cleared(changes, id, loops)
     }
+  }
+}
+
+// The progress has every win and every attempt that's in `newer`.
+pub spec fn takes_in(progress: Progress, newer: Progress) -> Bool {
+  keeps_wins(newer, progress) and every id, record in newer.galleries {
+    progress.galleries.get(id) is some(merged) and merged.moves == record.moves
   }
 }

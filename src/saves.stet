@@ -20,14 +20,29 @@ pub fn load(path: Path) -> Progress {
 
 // Adds the changes to whatever the file holds now, since another copy of the game may share it.
 pub fn save(path: Path, changes: Progress) {
-  io.update(path, contents => {
-    var saved = if contents is some(bytes) {
-      json.decode_saved<Progress>(bytes)
-    } else {
-      Progress()
-    }
+  claim if succeeds {
+    any io.update(target, _, _, _) returned _ { identical(target, path) }
+  }
 
-    saved.absorb(changes)
-    json.encode(saved).into_bytes()
-  })
+  claim before merged(_, newer) { identical(newer, changes) }
+
+  io.update(path, contents => merged(contents, changes))
+}
+
+// Returns what the file should hold in place of `contents`.
+fn merged(contents: [u8]?, changes: Progress) -> List<u8> {
+  // It reads back with every win of the changes and of the file, and with the changes' attempts.
+  claim if succeeds {
+    any saved: Progress {
+      json.spells(result, saved)
+        and progress.takes_in(saved, changes)
+        and (contents is none
+          or (contents is some(bytes)
+            and progress.keeps_wins(json.decode_saved<Progress>(bytes), saved)))
+    }
+  }
+
+  var saved = if contents is some(bytes) { json.decode_saved<Progress>(bytes) } else { Progress() }
+  saved.absorb(changes)
+  json.encode(saved).into_bytes()
 }

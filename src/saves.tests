@@ -1,5 +1,6 @@
 import sim
 import system { FakeDisk }
+import tasks
 import ./attempt { Attempt }
 import ./museum { galleries }
 
@@ -32,4 +33,15 @@ test "a file that's damaged while the game runs isn't written over" {
   Fs.files["progress.json"] = copy "shopping list".bytes
   expect save("progress.json", first_win) fails json.Error { .. }
   expect Fs.files["progress.json"] == "shopping list"
+}
+
+test "copies of the game that save at the same moment keep one another's wins" {
+  var half_played = Progress()
+  half_played.remember(Attempt(galleries[0], [:act(:wait)]))
+  simulate(only: [], () => {
+    _ = tasks.map([first_win, second_win, half_played], changes => save("progress.json", changes))
+  })
+
+  loaded = load("progress.json")
+  expect loaded.best("cloakroom") == 2 and loaded.best("portraits") == 2
 }
