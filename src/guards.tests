@@ -80,3 +80,57 @@ test "it's a paradox if your whistle leads a guard to an earlier self" {
   expect after(gallery, ">/w.").status
     is :paradox(Paradox { who: 0, turn: 2, cause: :caught(:guard(0)), .. })
 }
+
+// Returns how many steps each cell that can be reached is from `from`, found the slow way.
+fn steps_from(from: Cell, floor: [Cell]) -> Map<Cell, Int> {
+  var steps = Map.of_pairs([(from, 0)])
+  for count in 0..floor.size {
+    for at in floor {
+      is_next = Direction.all.any(direction => steps.get(at.next(direction)) == count)
+      if is_next and not steps.has(at) { steps[at] = count + 1 }
+    }
+  }
+
+  steps
+}
+
+test "in every small room, a guard takes a shortest walk to as near a noise as they can get" {
+  places = List.filled_by(9, index => cell(index % 3, index / 3))
+  for walls in 0..1 << places.size {
+    symbols = List.filled_by(9, index => if ((walls >> index) & 1) == 1 { "#" } else { "." })
+    gallery = room([symbols[..3].join(""), symbols[3..6].join(""), symbols[6..].join(""), "#S"])
+    world = World(gallery, 1)
+    floor = places.filter(at => gallery.plan.tile(at) is :floor)
+    for from in floor {
+      steps = steps_from(from, floor)
+      for goal in places {
+        var at = from, taken = 0
+        while taken <= places.size
+            and first_step(gallery.plan, world, at, goal) is some(direction) {
+          (at, taken) = (at.next(direction), taken + 1)
+        }
+
+        best = steps.map((place, count) => (place.distance(goal), count)).min()
+        expect best == (at.distance(goal), taken)
+      }
+    }
+  }
+}
+
+test "between equally short walks, a guard goes north, then east, then south" {
+  gallery = room(["...", "...", "...", "#S"])
+  corners = [cell(2, 0), cell(0, 0), cell(2, 2), cell(0, 2)]
+  firsts = corners.map(
+    goal => first_step(gallery.plan, World(gallery, 1), cell(1, 1), goal)?.name else "none"
+  )
+  expect firsts.join(" ") == "north north east south"
+}
+
+test "a guard goes to the nearest alarm, and a camera outranks a nearer whistle" {
+  round = Round("Otto", cell(5, 0), "E")
+  guard = Guard { pose: round.poses[0] }
+  (near, far) = (cell(4, 0), cell(1, 0))
+  expect alerted(round, guard, [far, near], []).errand == :heading_for(near)
+  expect alerted(round, guard, [], [far, near]).errand == :heading_for(near)
+  expect alerted(round, guard, [near], [far]).errand == :heading_for(far)
+}

@@ -10,6 +10,22 @@ test "each gallery's solution wins with its last move, within the gallery's loop
   expect heist.replay(gallery, gallery.solution[..gallery.solution.size - 1]).status is :playing
 }
 
+test "each gallery keeps the id that its progress was saved under" {
+  expect galleries.map(gallery => gallery.id).join(" ")
+    == "cloakroom portraits armor gems loading_dock tomb aquarium clock_tower"
+}
+
+test "a round goes a step at a time, and doesn't begin in a shelter" {
+  for gallery in galleries {
+    for round in gallery.guards {
+      expect gallery.plan.tile(round.poses[0].at) is not :entrance | :exit | :curtain
+      for beat, pose in round.poses {
+        expect pose.at.distance(round.poses[(beat + 1) % round.poses.size].at) <= 1
+      }
+    }
+  }
+}
+
 test "no gallery can be beaten by sneaking through it alone" {
   set_time_limit(120s)
   gallery = galleries[each(0..galleries.size)]

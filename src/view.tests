@@ -1,3 +1,4 @@
+import json
 import ./attempt { Attempt }
 import ./fixtures { room }
 import ./gallery { Gallery }
@@ -217,4 +218,34 @@ test "a paradox is drawn on its own turn and no other" {
   // One that's coming is drawn only when the cursor reaches it.
   expect not screen_after(gallery, "  l\rl]").contains("(xx)")
   expect screen_after(gallery, "  l\rl]]").contains("(xx)")
+}
+
+// Unlike the keys above, these never leave the gallery.
+const playing_keys = ["h", "j", "k", "l", " ", "w", "\r", "u", "r", "[", "]", "\{"]
+
+test "after any play, what's waiting to be saved reads back as the attempt or its win" (
+  keys: List<u8>,
+) {
+  gallery = room(["kS$E", "a.K."])
+  var app = App(Progress())
+  app.begin(Attempt(gallery))
+  app.page = none
+  for key in keys.first_items(12) {
+    _ = press(edit app, playing_keys[Int(key) % playing_keys.size])
+    shown = app.game?.attempt else panic("the gallery was left")
+    saved = json.decode_saved<Progress>(json.encode(app.unsaved))
+    if shown.heist.status is :won {
+      expect saved.best(gallery.id) == shown.heist.pasts.size + 1
+      return
+    }
+
+    expect saved.resume(gallery) == shown
+  }
+}
+
+test "a win is kept if it's undone or rewound before it's saved" {
+  var app = App(Progress())
+  _ = press(edit app, "\r\r" + keys_for(museum.galleries[0].solution) + each("u", "r", "[[r"))
+  expect app.game?.attempt.heist.status == :playing
+  expect app.unsaved.best("cloakroom") == 2 and app.is_open(1)
 }
