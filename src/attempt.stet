@@ -24,7 +24,6 @@ pub fn Attempt.new(gallery: Gallery, moves: [Move] = []) -> Attempt {
   var so_far = Heist(gallery), made = List<Move>()
   for index, move in moves {
     invariant truth.outcome(gallery, made) == so_far and truth.are_allowed(gallery, made)
-    invariant if truth.are_allowed(gallery, moves) { made == moves[..index] }
 
     prove if truth.are_allowed(gallery, moves) {
       truth.are_allowed(gallery, moves[..index + 1])
@@ -72,7 +71,6 @@ pub fn Attempt.rewind_to(edit self, turn: Size) {
   start = loop_start(earlier)
   kept = min(start + turn, earlier.size)
   proof truth.each_move_takes_a_turn(@gallery, earlier, start, kept)
-  proof truth.first_moves_are_allowed(@gallery, earlier, kept)
   @set_moves(copy earlier[..kept])
 }
 

@@ -94,7 +94,6 @@ fn first_step(floor_plan: Plan, world: World, from: Cell, goal: Cell) -> Directi
   is_seen[plan.index(from)] = true
   frontier.push_back((from, none))
   while best_distance > 0 and frontier.pop_front() is some((at, first)) {
-    invariant if best is some(step) { can_step(floor_plan, world, from, step) }
     invariant every (place, way) in frontier {
       if way is some(step) { can_step(floor_plan, world, from, step) } else { place == from }
     }

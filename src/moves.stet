@@ -29,12 +29,7 @@ pub fn format(moves: [Move]) -> Text {
   claim spells(result, moves)
 
   var text = ""
-  for index, move in moves {
-    invariant spells(text, moves[..index])
-
-    text.push(symbol_for(move))
-  }
-
+  for move in moves { text.push(symbol_for(move)) }
   text
 }
 

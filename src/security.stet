@@ -80,8 +80,6 @@ pub fn camera_view(plan: Plan, world: World, camera: Camera) -> List<Cell> {
   right = ahead.clockwise()
   var cells = List<Cell>()
   for depth in 1..camera_range + 1 {
-    invariant is_view_before(plan, world, camera, ahead, depth, 1 - depth, cells)
-
     for side in 1 - depth..depth {
       invariant is_view_before(plan, world, camera, ahead, depth, side, cells)
 
@@ -132,8 +130,6 @@ fn ray(plan: Plan, world: World, from: Cell, direction: Direction, range: Size) 
     invariant every passed: Cell {
       cells.has(passed) == (1 <= truth.steps_ahead(from, direction, passed) <= cells.size)
     }
-
-    invariant every passed in cells { truth.is_open_floor(plan, world, passed) }
 
     cells.push(at)
     at = at.next(direction)

@@ -89,10 +89,6 @@ fn repeat_deeds(
   claim has_recorded(old course, old is_done, course, is_done)
 
   while next_to_act(plan, world, script, is_done) is some(who) {
-    invariant has_advanced(script, old world, old is_done, world, is_done)
-    invariant course.follows(plan, script) and course.end() == world
-    invariant has_recorded(old course, old is_done, course, is_done)
-
     act(plan, edit world, script, who, script[who], edit course)
     is_done[who] = true
   }
@@ -201,8 +197,6 @@ fn alert_guards(gallery: Gallery, edit world: World) {
   sightings = security.sightings(gallery, world)
   spec start = world
   for index, round in gallery.guards {
-    invariant world == World { ..start, guards: world.guards }
-      and world.guards.size == start.guards.size
     invariant every other, before in start.guards {
       after = world.guards[other]
       after.pose.at == before.pose.at

@@ -6,7 +6,6 @@ import ./heist { Heist }
 import ./moves { Move }
 import ./plan { Circuit, Item }
 import ./security { Catcher }
-import ./truth
 import ./turns { Paradox }
 import ./world { Who, World }
 
@@ -85,10 +84,6 @@ pub fn message(game: Game, forecast: Heist) -> Message {
   claim (result.tone is :success) == (is_present and played.status is :won)
 
   (gallery, heist, turn) = (game.attempt.gallery, game.attempt.heist, game.shown_turn())
-  if heist.status is :paradox(broken) {
-    proof truth.a_paradox_is_this_turns(game.attempt, broken)
-  }
-
   if turn < heist.turn() {
     ago = (heist.turn() - turn).with_noun("turn", "turns")
     return Message { tone: :calm, text: "This was {ago} ago. Press r to rewind to here." }

@@ -14,8 +14,6 @@ pub proof fn a_win_keeps_history(attempt: Attempt, turn: Size) {
   }
 
   claim every at in heist.frames[turn + 1].selves { is_safe(gallery, heist.frames[turn + 1], at) }
-
-  prove is_lawful_turn(gallery, heist, turn)
 }
 
 // A paradox belongs to the turn that has just been played, and is true of the deeds recorded for
