@@ -39,9 +39,12 @@ fn save_changes(path: Path, edit app: App) {
   app.mark_saved()
 }
 
-// After a failure the game goes on with a warning, and the save is tried again.
+// A win is saved at once, before it's drawn, and other moves a moment later. After a failure the
+// game goes on with a warning, and the save is tried again.
 fn autosave(path: Path, edit app: App) {
-  if not app.unsaved.is_empty() and ui.every("save", save_interval) {
+  if app.unsaved.is_empty() { return }
+  is_urgent = app.unsaved.has_win() and app.save_warning is none
+  if is_urgent or ui.every("save", save_interval) {
     save_changes(path, edit app) catch e { app.save_warning = "Not saved: {e}" }
   }
 }

@@ -142,3 +142,17 @@ test "a win is saved if the input ends just after it" with scenarios {
     expect read_file("progress.json") == `{"galleries":{"cloakroom":{"best":2,"moves":""}}}`
   })
 }
+
+test "a win is saved by the time that it's shown" with scenarios {
+  on_machine(() => {
+    game = start()
+    game.type_text(win_cloakroom)
+
+    // This is well before the next regular save.
+    _ = game.wait_for_exit(save_interval / 5)
+    expect screen(game).contains("history holds")
+    game.signal(:kill)
+    _ = game.wait_for_exit(1s)
+    expect read_file("progress.json") == `{"galleries":{"cloakroom":{"best":2,"moves":""}}}`
+  })
+}

@@ -22,6 +22,8 @@ pub fn Progress.new() -> Progress { Progress {} }
 
 pub fn Progress.is_empty(self) -> Bool { @galleries.is_empty() }
 
+pub fn Progress.has_win(self) -> Bool { @galleries.any((_, record) => record.best is not none) }
+
 pub fn Progress.best(self, id: Str) -> Size? { @galleries.get(id)?.best }
 
 pub fn Progress.is_under_way(self, id: Str) -> Bool {
