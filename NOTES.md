@@ -46,5 +46,6 @@ Progress:
 - A gallery opens when the one before it is cleared. Watching a solution clears nothing.
 - Each gallery keeps its fewest loops and its unfinished attempt. If two copies of the game play the
   same gallery, the later save's attempt is the one that's kept.
+- Saved moves that win, as they might once a gallery has been changed, clear it when it's entered.
 - A save file that can't be read stops the game from starting, and is left alone. A save that fails
   is shown and tried again.

@@ -28,27 +28,65 @@ To clear the first gallery, press Enter twice, type `llkkll` to reach the switch
 loop back, and walk right to the exit.
 
 ## What's proved
-- The same moves at a gallery always play out the same way. Undoing or rewinding only drops moves
-  from the end, so it leaves nothing behind, and moving the cursor changes nothing in the attempt.
-- In a turn with no paradox, each earlier self ends up where its deed takes it, holds what it picked
-  up and isn't caught.
-- A paradox names an earlier self and the turn that's being played. Either that self is caught, or
-  it can't do its deed even after you've moved, and the obstacle that's named is really there.
-- Recording an attempt, or merging two sets of progress, never loses a win or makes it worse.
+These hold for any gallery and any moves. They're about calls that return, so they don't rule out a
+crash. The game's rules are stated in src/truth.stet and src/truth/, apart from the code.
+
+An attempt:
+- The same moves at a gallery always play out the same way.
+- Looping back gives the new earlier self exactly your deeds, and each turn gives it the deed of
+  that turn. Until a paradox, it stands just where you stood.
+- A paradox names an earlier self and the turn that has just been played. Either that self is
+  caught, or it can't do its deed even after you've moved, and the obstacle that's named is really
+  there. The message for the present turn is made from that paradox.
+- A win means that you're at the exit with the prize, within the gallery's loops, and that every
+  earlier self did all of its deeds until midnight, with nobody caught.
+
+A turn:
+- Each self does its deed once, unless there's a paradox. A push moves its crate, a whistle sounds,
+  and what's picked up is held. Then the guards move and the doors follow their switches. Nothing
+  else changes, and a turn that stops at a self that can't go on has changed only by the others'
+  deeds.
+- Someone is caught exactly when a guard is on their cell or sees them, or a lit beam reaches them.
+  Nobody is caught in a shelter, so long as no guard's round begins in it.
+- A guard takes the next place on their round, or one step at most on an errand, and only onto open
+  floor. They set off for a self that a camera sees, or else for a whistle that they hear, and leave
+  their round for nothing else.
+
+Going back:
+- An undo drops the last move. A rewind gives the same loop just as it was at the turn that was
+  asked for. If that turn was part of the last move's wait for midnight, it drops just that move.
+- Moving the cursor changes nothing in the attempt.
+
+Progress:
+- When an attempt's moves change, they're in what's waiting to be saved, or its win is. Resuming
+  from a record of those moves gives the same moves.
+- A win that's shown for your attempt is in the progress. No win there is ever lost or made worse,
+  and each new one waits to be saved until a save of it has succeeded.
+- The text that's made for a save holds every win in the file and in the changes, and the changes'
+  attempts. When the game's screen closes, for any reason, what's waiting is saved or the program
+  exits with an error.
 
 ## What's only tested
-- Each gallery's solution wins within its loops, and no gallery can be beaten alone in silence.
-- What guards, lasers and cameras see, and so who counts as caught. How guards, doors and crates move.
-- Each turn is given the deeds that were recorded for it, and a rewind stops at the right turn.
-- The screen, the keys, and the words in which a paradox is told.
-- The save file, through crashes, a full disk and two copies of the game at once.
+- Each gallery's solution wins, and no gallery can be beaten alone in silence. The galleries' rounds
+  go a step at a time, and don't begin in a shelter.
+- Reading a plan from its drawing, and a round from its habit. The proofs take both as given.
+- The order in which selves act within a turn, and that your own step is refused only when it's
+  blocked, or picks up what's there.
+- Which way a guard goes on an errand, which of several alarms they choose, and how they search.
+- Which moves are allowed when, and which key does what. Watching a solution leaves your attempt
+  alone.
+- The drawing of the screen, and the words in which a paradox is told.
+- Writing the save file and loading it again, through crashes, signals, a full disk and several
+  copies of the game at once. A win is saved before it's shown, but a kill can lose the last quarter
+  of a second's other moves.
 
 ## The code
 | In src/ | What's there |
 |-|-|
 | museum, story | The galleries, their solutions and their text |
 | gallery, plan, rounds, devices, grid | What a gallery is made of |
-| world, deeds, guards, security, turns | The rules of one turn, which are claimed in the terms of truth.stet |
+| world, deeds, guards, security, turns | The rules of one turn |
 | moves, heist, attempt | Loops, replay and rewinding |
+| truth, truth/ | The terms that the claims use, and in truth/promises what they add up to |
 | app, game, demo, progress, saves | The program's state, and saving it |
 | view, the other views, board, palette, words | The screen and the keys |
