@@ -156,3 +156,16 @@ test "a win is saved by the time that it's shown" with scenarios {
     expect read_file("progress.json") == `{"galleries":{"cloakroom":{"best":2,"moves":""}}}`
   })
 }
+
+test "a save puts back the wins that the file has lost while the game ran" with scenarios {
+  on_machine(() => {
+    game = start()
+    press(game, win_cloakroom + "\r\r\r", "Steal the minute hand")
+
+    // A sync tool, say, puts back a copy from before the win.
+    write_file("progress.json", `{"galleries":{"cloakroom":{"moves":">"}}}`)
+    press(game, " ", "(turn 1)")
+    quit(game)
+    expect screen(start()).contains("★ 2 loops")
+  })
+}
