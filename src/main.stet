@@ -29,13 +29,15 @@ claim never uses App.mark_saved except [save_changes]
 
 fn save_changes(path: Path, edit app: App) {
   claim before App.mark_saved(marked) {
-    last saves.save(_, changes) returned _ and identical(changes, marked.unsaved)
+    last saves.save(_, known, changes) returned _
+      and identical(known, marked.progress)
+      and identical(changes, marked.unsaved)
   }
 
   claim if succeeds { app.unsaved.is_empty() } else { identical(app, old app) }
 
   if app.unsaved.is_empty() { return }
-  saves.save(path, app.unsaved)
+  saves.save(path, app.progress, app.unsaved)
   app.mark_saved()
 }
 

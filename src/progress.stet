@@ -126,3 +126,11 @@ pub spec fn takes_in(progress: Progress, newer: Progress) -> Bool {
     progress.galleries.get(id) is some(merged) and merged.moves == record.moves
   }
 }
+
+// The progress has every win that's in `older`, and every attempt that the changes don't replace.
+pub spec fn builds_on(progress: Progress, older: Progress, changes: Progress) -> Bool {
+  keeps_wins(older, progress) and every id, record in older.galleries {
+    changes.galleries.has(id)
+      or (progress.galleries.get(id) is some(merged) and merged.moves == record.moves)
+  }
+}

@@ -19,26 +19,29 @@ pub fn load(path: Path) -> Progress {
 }
 
 // Adds the changes to whatever the file holds now, since another copy of the game may share it.
-pub fn save(path: Path, changes: Progress) {
+// `known` is all the progress that this copy has.
+pub fn save(path: Path, known: Progress, changes: Progress) {
   claim if succeeds {
     any io.update(target, _, _, _) returned _ { identical(target, path) }
   }
 
-  claim before merged(_, newer) { identical(newer, changes) }
+  claim before merged(_, older, newer) { identical(older, known) and identical(newer, changes) }
 
-  io.update(path, contents => merged(contents, changes))
+  io.update(path, contents => merged(contents, known, changes))
 }
 
 // Returns what the file should hold in place of `contents`.
-fn merged(contents: [u8]?, changes: Progress) -> List<u8> {
-  // It reads back with every win of the changes and of the file, and with the changes' attempts.
+fn merged(contents: [u8]?, known: Progress, changes: Progress) -> List<u8> {
+  // It reads back with every win that this copy or the file has, with the changes' attempts, and
+  // with the file's attempts at the other galleries.
   claim if succeeds {
     any saved: Progress {
       json.spells(result, saved)
+        and progress.keeps_wins(known, saved)
         and progress.takes_in(saved, changes)
         and (contents is none
           or (contents is some(bytes)
-            and progress.keeps_wins(json.decode_saved<Progress>(bytes), saved)))
+            and progress.builds_on(saved, json.decode_saved<Progress>(bytes), changes)))
     }
   }
 

@@ -16,9 +16,9 @@ const first_win = after_win(0)
 const second_win = after_win(1)
 
 test "whatever fails during a save, a gallery that was cleared stays cleared" {
-  save("progress.json", first_win)
+  save("progress.json", first_win, first_win)
   is_saved = simulate(() => sim.with_crashes(() => {
-    save("progress.json", second_win) catch _ { return false }
+    save("progress.json", second_win, second_win) catch _ { return false }
     true
   }))
 
@@ -31,7 +31,7 @@ test "whatever fails during a save, a gallery that was cleared stays cleared" {
 
 test "a file that's damaged while the game runs isn't written over" {
   Fs.files["progress.json"] = copy "shopping list".bytes
-  expect save("progress.json", first_win) fails json.Error { .. }
+  expect save("progress.json", first_win, first_win) fails json.Error { .. }
   expect Fs.files["progress.json"] == "shopping list"
 }
 
@@ -39,7 +39,10 @@ test "copies of the game that save at the same moment keep one another's wins" {
   var half_played = Progress()
   half_played.remember(Attempt(galleries[0], [:act(:wait)]))
   simulate(only: [], () => {
-    _ = tasks.map([first_win, second_win, half_played], changes => save("progress.json", changes))
+    _ = tasks.map(
+      [first_win, second_win, half_played],
+      changes => save("progress.json", changes, changes),
+    )
   })
 
   loaded = load("progress.json")
