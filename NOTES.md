@@ -46,6 +46,8 @@ Progress:
 - A gallery opens when the one before it is cleared. Watching a solution clears nothing.
 - Each gallery keeps its fewest loops and its unfinished attempt. If two copies of the game play the
   same gallery, the later save's attempt is the one that's kept.
+- If the save file is removed or replaced while the game runs, the next save puts back every win
+  that the game knows of. To start afresh, quit first.
 - Saved moves that win, as they might once a gallery has been changed, clear it when it's entered.
 - A save file that can't be read stops the game from starting, and is left alone. A save that fails
   is shown and tried again.

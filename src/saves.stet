@@ -19,7 +19,7 @@ pub fn load(path: Path) -> Progress {
 }
 
 // Adds the changes to whatever the file holds now, since another copy of the game may share it.
-// `known` is all the progress that this copy has.
+// `known` is all the progress that this copy has, and makes up for whatever the file has lost.
 pub fn save(path: Path, known: Progress, changes: Progress) {
   claim if succeeds {
     any io.update(target, _, _, _) returned _ { identical(target, path) }
@@ -45,7 +45,8 @@ fn merged(contents: [u8]?, known: Progress, changes: Progress) -> List<u8> {
     }
   }
 
-  var saved = if contents is some(bytes) { json.decode_saved<Progress>(bytes) } else { Progress() }
+  var saved = copy known
+  if contents is some(bytes) { saved.absorb(json.decode_saved<Progress>(bytes)) }
   saved.absorb(changes)
   json.encode(saved).into_bytes()
 }

@@ -48,3 +48,15 @@ test "copies of the game that save at the same moment keep one another's wins" {
   loaded = load("progress.json")
   expect loaded.best("cloakroom") == 2 and loaded.best("portraits") == 2
 }
+
+test "a save that finds no file writes the earlier wins too" {
+  save("progress.json", first_win, Progress())
+  expect load("progress.json") == first_win
+}
+
+test "a save leaves alone another copy's later attempt at a gallery that it hasn't changed" {
+  Fs.files["progress.json"] = copy `{"galleries":{"cloakroom":{"moves":">>"}}}`.bytes
+  save("progress.json", first_win, second_win)
+  expect Fs.files["progress.json"]
+    == `{"galleries":{"cloakroom":{"best":2,"moves":">>"},"portraits":{"best":2,"moves":""}}}`
+}
