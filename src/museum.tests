@@ -87,3 +87,11 @@ test "nobody is caught in a shelter, and nothing ends up inside anything else" (
     }
   }
 }
+
+test "Otto gets back to his round after a camera calls him to behind a shut door" {
+  // Self 2 lets you through door B and leaves its switch, which is as near as Otto can get.
+  written = ">><^^^<</..>>>>>>>>>vv.......^^^^<</.........>>>>>>>>>>>vvv<"
+  night = heist.replay(clock_tower, moves.literal(written)).forecast(clock_tower)
+  expect night.status is :midnight
+  expect night.now().guards[0].errand == :on_round
+}
