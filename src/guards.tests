@@ -134,3 +134,62 @@ test "a guard goes to the nearest alarm, and a camera outranks a nearer whistle"
   expect alerted(round, guard, [], [far, near]).errand == :heading_for(near)
   expect alerted(round, guard, [near], [far]).errand == :heading_for(far)
 }
+
+// A corridor whose ends are near each other, so that the nearest cell isn't always on the way.
+const horseshoe: List<Cell> = [
+  cell(0, 0),
+  cell(1, 0),
+  cell(2, 0),
+  cell(2, 1),
+  cell(2, 2),
+  cell(1, 2),
+  cell(0, 2),
+]
+
+// Places are counted along the corridor. There's a guard at each of the posts.
+fn horseshoe_with(switch: Size, door: Size, posts: [Int]) -> Gallery {
+  var rows: List<Text> = ["...", "##.", "...", "S"]
+  for (place, symbol) in [(switch, "a"), (door, "A")] {
+    at = horseshoe[place]
+    rows[at.y] = rows[at.y][..at.x] + symbol + rows[at.y][at.x + 1..]
+  }
+
+  Gallery {
+    ..room(rows.map(row => row[..])),
+    guards: posts.map(post => Round("Otto", horseshoe[post], "N")),
+  }
+}
+
+// Sends every guard to the noise, and returns them once a turn changes nothing, if one ever does.
+fn guards_at_rest(gallery: Gallery, noise: Cell) -> List<Guard>? {
+  var world = World(gallery, 1)
+  for edit guard in world.guards { guard.errand = :heading_for(noise) }
+  for _ in 0..60 {
+    before = copy world
+    _ = turns.play(gallery, edit world, [], :wait)
+    if world == World { ..before, turn: world.turn } { return world.guards }
+  }
+
+  none
+}
+
+test "wherever a switch and its door are, every errand ends, for one guard or for two" {
+  set_time_limit(120s)
+  (switch, door, first) =
+    (each(0..horseshoe.size), each(0..horseshoe.size), each(0..horseshoe.size))
+  if door == switch or door == first { return }
+  for second in 0..=horseshoe.size {
+    if second == door { continue }
+    posts: List<Int> = if second == horseshoe.size { [first] } else { [first, second] }
+    gallery = horseshoe_with(switch, door, posts)
+    for noise in horseshoe {
+      rested = guards_at_rest(gallery, noise)
+      expect rested is not none
+      for index, guard in rested else [] {
+        place = horseshoe.find(guard.pose.at) else panic("guards keep to the corridor")
+        is_shut_out = min(place, posts[index]) < door < max(place, posts[index])
+        expect guard.errand == if is_shut_out { :returning } else { :on_round }
+      }
+    }
+  }
+}
