@@ -38,7 +38,10 @@ The museum:
 - Guards and crates can't enter the entrance, the exit or a curtain, and nothing sees into them.
 - A guard sees five cells straight ahead. Walls, statues, shut doors and crates block sight and beams.
 - A guard goes as near to an alarm as they can, looks each way, and takes up their round where they
-  left it. A guard whose round is blocked waits.
+  left it. A guard whose round is blocked waits, and one who's shut out of it waits as near as they
+  can get.
+- A guard doesn't set off for a door that's open only because a guard on an errand is crossing its
+  switch, unless that door is one step away.
 - A camera catches nobody, and calls every guard. That outranks a whistle, and a guard in headphones
   hears only that.
 

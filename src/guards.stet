@@ -102,12 +102,23 @@ fn first_step(floor_plan: Plan, world: World, from: Cell, goal: Cell) -> Directi
     for direction in Direction.all {
       next = at.next(direction)
       if not world.is_clear(floor_plan, next) or is_seen[plan.index(next)] { continue }
+      if at != from and is_held_in_passing(floor_plan, world, next) { continue }
       is_seen[plan.index(next)] = true
       frontier.push_back((next, first else direction))
     }
   }
 
   best
+}
+
+// Returns whether this is a door that only guards who are walking an errand hold open. A guard who
+// set off for it from afar would find it shut, and might go to and fro over its switch all night.
+fn is_held_in_passing(floor_plan: Plan, world: World, at: Cell) -> Bool {
+  :door(circuit) = floor_plan.tile(at) else return false
+  staying = world.guards.filter(guard => guard.errand is :on_round | :searching(_))
+  later = World { ..world, guards: staying }
+  world.is_pressed(floor_plan, circuit)
+    and not (later.is_pressed(floor_plan, circuit) or later.is_occupied(at))
 }
 
 spec fn can_step(floor_plan: Plan, world: World, from: Cell, direction: Direction) -> Bool {

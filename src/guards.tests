@@ -193,3 +193,18 @@ test "wherever a switch and its door are, every errand ends, for one guard or fo
     }
   }
 }
+
+test "a guard on an errand goes through a door that's held for them, or is a step from its switch" {
+  expect columns(guarded(["aS.A.."], 5, "E"), "<w...").last() == 2
+  expect columns(guarded(["S.Aa."], 4, "E"), "w...").last() == 1
+
+  held = Gallery {
+    ..room(["S.A..#a"]),
+    guards: [
+      Round("Otto", cell(4, 0), "E"),
+      Round("Moss", cell(6, 0), "z", wears_headphones: true),
+    ],
+  }
+
+  expect columns(held, "w...").last() == 1
+}
