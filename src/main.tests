@@ -169,3 +169,21 @@ test "a save puts back the wins that the file has lost while the game ran" with 
     expect screen(start()).contains("★ 2 loops")
   })
 }
+
+// A win is saved at once, so only other moves show that the game saves on its way out.
+test "moves that are still waiting to be saved survive Ctrl-C and a signal" with scenarios {
+  on_machine(() => {
+    game = start()
+    game.type_text("\r\rlll")
+    _ = game.wait_for_exit(save_interval / 5)
+    expect screen(game).contains("(turn 3)") and read_file("progress.json") is none
+    match each(0..3) {
+      0 => game.type_text("\x03")
+      1 => game.signal(:term)
+      else => game.signal(:hup)
+    }
+
+    _ = game.wait_for_exit(6s)
+    expect read_file("progress.json") == `{"galleries":{"cloakroom":{"moves":">>>"}}}`
+  })
+}
