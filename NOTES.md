@@ -42,8 +42,9 @@ The museum:
   can get.
 - A guard doesn't set off for a door that's open only because a guard on an errand is crossing its
   switch, unless that door is one step away.
-- A camera catches nobody, and calls every guard. That outranks a whistle, and a guard in headphones
-  hears only that.
+- A whistle's six steps are counted to where a guard is after their move in that turn.
+- A camera catches nobody, and calls every guard. That outranks a whistle in the same turn, and a
+  guard in headphones hears only that. A later alarm of either kind replaces an earlier one.
 
 Progress:
 - A gallery opens when the one before it is cleared. Watching a solution clears nothing.

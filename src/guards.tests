@@ -208,3 +208,14 @@ test "a guard on an errand goes through a door that's held for them, or is a ste
 
   expect columns(held, "w...").last() == 1
 }
+
+test "a whistle reaches a guard where they are after that turn's step" {
+  expect after(guarded(["S......."], 6, "><"), "w").now().guards[0].errand is :on_round
+  expect after(guarded(["S......."], 7, "<>"), "w").now().guards[0].errand is :heading_for(_)
+}
+
+test "a new whistle turns a guard from an earlier call" {
+  round = Round("Otto", cell(5, 0), "E")
+  called = alerted(round, Guard { pose: round.poses[0] }, [], [cell(1, 0)])
+  expect alerted(round, called, [cell(9, 0)], []).errand == :heading_for(cell(9, 0))
+}
