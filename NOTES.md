@@ -5,6 +5,9 @@
   Here every self lives until midnight: looping back early means standing still until then.
 - Is it a paradox if a crate now stands where an earlier self walked, and could be shoved aside?
   Here it is, since that self never pushed it.
+- May a gallery be beaten with no earlier self? The brief doesn't forbid it. Here the Portrait
+  Gallery can be, by whistling Otto onto its switch: `kkkw.hlkllllllllllwlklllwhjhhhhjjjjllkllljllj`.
+  Giving him headphones would stop that.
 
 ## Rules that must always hold
 1. The same moves always play out the same way.

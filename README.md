@@ -62,9 +62,9 @@ Progress:
   from a record of those moves gives the same moves.
 - A win that's shown for your attempt is in the progress. No win there is ever lost or made worse,
   and each new one waits to be saved until a save of it has succeeded.
-- The text that's made for a save holds every win in the file and in the changes, and the changes'
-  attempts. When the game's screen closes, for any reason, what's waiting is saved or the program
-  exits with an error.
+- The text that's made for a save holds every win that the game or the file has, the attempts that
+  you've changed, and the file's other attempts.
+- When you quit, or the terminal fails, what's waiting is saved or the program exits with an error.
 
 ## What's only tested
 - Each gallery's solution wins, and no gallery can be beaten alone in silence. The galleries' rounds
@@ -72,9 +72,10 @@ Progress:
 - Reading a plan from its drawing, and a round from its habit. The proofs take both as given.
 - The order in which selves act within a turn, and that your own step is refused only when it's
   blocked, or picks up what's there.
-- Which way a guard goes on an errand, which of several alarms they choose, and how they search.
-- Which moves are allowed when, and which key does what. Watching a solution leaves your attempt
-  alone.
+- Which way a guard goes on an errand, which of several alarms they choose, how they search, and
+  that they ever get back to their round. Also when a guard on their round dozes.
+- Which moves are allowed when, and that each key leads to its move, undo or rewind. Watching a
+  solution leaves your attempt alone.
 - The drawing of the screen, and the words in which a paradox is told.
 - Writing the save file and loading it again, through crashes, signals, a full disk and several
   copies of the game at once. A win is saved before it's shown, but a kill can lose the last quarter
