@@ -1,13 +1,7 @@
 # Notes
 
 ## Open questions
-- What does an earlier self do after the moment at which you looped back? The brief doesn't say.
-  Here every self lives until midnight: looping back early means standing still until then.
-- Is it a paradox if a crate now stands where an earlier self walked, and could be shoved aside?
-  Here it is, since that self never pushed it.
-- May a gallery be beaten with no earlier self? The brief doesn't forbid it. Here the Portrait
-  Gallery can be, by whistling Otto onto its switch: `kkkw.hlkllllllllllwlklllwhjhhhhjjjjllkllljllj`.
-  Giving him headphones would stop that.
+None.
 
 ## Rules that must always hold
 1. The same moves always play out the same way.
@@ -15,9 +9,14 @@
 3. A paradox is called only when an earlier self really can't do what it did, and I'm told who,
    when and why.
 4. Every gallery can be beaten within its loops, and the solution that I can watch does beat it.
-5. Rewinding puts everything back exactly as it was. Scrubbing, or watching the solution, changes
-   nothing in my attempt.
+5. Rewinding puts the heist back exactly as it was, and leaves my kept moves alone. Scrubbing, or
+   watching the solution, changes nothing in my attempt.
 6. I never lose a gallery that I've cleared.
+7. Tab never gets anyone caught or causes a paradox, and leaves the heist exactly as making those
+   moves by hand would.
+8. Taking over loses nothing: `t` brings back the attempt exactly as it stood, even after I quit.
+9. Taking over and then pressing Tab, with no change, repeats every loop's deeds, short of closing
+   waits and a move that failed.
 
 ## Other rules
 A turn:
@@ -29,13 +28,38 @@ A turn:
 - If you and an earlier self are caught in the same turn, it's told as a paradox.
 
 Loops:
+- Every self lives until midnight, so looping back early means standing still until then.
+- It's a paradox if a crate now stands where an earlier self walked, even one that could be shoved
+  aside, since that self never pushed it.
 - If you'd be caught, or cause a paradox, while you wait for midnight, the loop back doesn't happen.
 - An escape counts only once your earlier selves have got through to midnight.
 - Only you can escape. Nothing can be put down or handed over.
-- Enter does nothing before a loop's first turn. A move or an undo while you're scrubbing only
-  returns to the present.
+- Enter does nothing before a loop's first turn. A move, an undo, Tab, `x` or `t` while you're
+  scrubbing only returns to the present.
+
+Taking over:
+- An earlier loop can be taken over at any turn on the screen, even in the forecast or after a
+  capture or a paradox. Your own loop's number needs a cursor in the past, and goes back as `r`
+  does. A loop that you haven't reached does nothing, nor does any number after a win.
+- The rest of that loop, and each later one up to yours, is kept as the deeds that it was, less its
+  closing waits. So a step that was blocked is kept as a wait.
+- If you take over again, the moves still kept for your loop follow its deeds, and later loops keep
+  theirs. Moves that Enter passed over in a loop that's now kept afresh are left in the other take.
+- Your own moves go in ahead of the kept ones, and use none up. Enter, `u` and `r` leave them alone.
+- Each takeover sets aside the attempt as it stood, with its kept moves, in place of any set aside
+  before. A win discards the kept moves and the other take, and undoing it doesn't bring them back.
+
+Tab:
+- It plays this loop's kept moves, and loops back for as long as a later loop has any. In a loop
+  that has none it waits one turn and loops back, as you'd have to by hand.
+- It stops before a move or a loop back that would be blocked, come out as a different deed, cause
+  a paradox or get you caught, and gives the first of those reasons that applies, with its turn.
+  The move stays kept. A step to the exit is refused if a paradox would follow before midnight.
+- It stops at midnight if this loop still has kept moves. It does nothing once the attempt has ended.
 
 The museum:
+- A gallery may be beaten with no earlier self. The Portrait Gallery can be, by whistling Otto onto
+  its switch.
 - A door is open while a self, a guard or a crate is on its switch or in the doorway. The locked
   door opens when the key's holder walks into it, and stays open.
 - Guards and crates can't enter the entrance, the exit or a curtain, and nothing sees into them.
@@ -51,10 +75,13 @@ The museum:
 
 Progress:
 - A gallery opens when the one before it is cleared. Watching a solution clears nothing.
-- Each gallery keeps its fewest loops and its unfinished attempt. If two copies of the game play the
-  same gallery, the later save's attempt is the one that's kept.
+- Each gallery keeps its fewest loops and its unfinished attempt, with its kept moves and its other
+  take. If two copies of the game play the same gallery, the later save's are the ones that stay.
+- An attempt is under way, and opens without its briefing, even if kept moves or another take are
+  all that it has.
 - If the save file is removed or replaced while the game runs, the next save puts back every win
   that the game knows of. To start afresh, quit first.
-- Saved moves that win, as they might once a gallery has been changed, clear it when it's entered.
+- Saved moves that win, as they might once a gallery has been changed, clear it when it's entered,
+  or for the other take, when it's swapped in. Moves kept for a loop that it no longer has are dropped.
 - A save file that can't be read stops the game from starting, and is left alone. A save that fails
   is shown and tried again.
