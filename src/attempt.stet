@@ -1,15 +1,22 @@
-// An attempt at a gallery, which is nothing but its moves. Everything else is worked out from them
-// afresh after each change, so rewinding can't leave anything behind.
+// An attempt at a gallery: the moves that have been made, and those that are kept for later. The
+// heist is worked out from the moves afresh after each change, so rewinding can't leave anything
+// behind.
+import ./deeds { Deed }
 import ./gallery { Gallery }
 import ./heist { Heist }
 import ./moves { Move }
 import ./truth
+import ./world { Who }
 
 pub type Attempt {
   pub readonly gallery: Gallery,
   pub readonly moves: List<Move>,
   pub readonly heist: Heist,
+  // For each of the gallery's loops, the deeds that a takeover kept and that are still to be
+  // played.
+  pub readonly kept: List<List<Deed>>,
 }
+  claim @kept.size == @gallery.loops
   // However an attempt came by its moves, they've played out in the one way that they can.
   claim @heist == heist.replay(@gallery, @moves)
   claim truth.outcome(@gallery, @moves) == @heist and truth.are_allowed(@gallery, @moves)
@@ -17,9 +24,10 @@ pub type Attempt {
   claim truth.is_lawful(@gallery, @heist)
 
 // Makes each of the moves that's allowed when its time comes.
-pub fn Attempt.new(gallery: Gallery, moves: [Move] = []) -> Attempt {
+pub fn Attempt.new(gallery: Gallery, moves: [Move] = [], kept: [List<Deed>] = []) -> Attempt {
   claim identical(result.gallery, gallery)
   claim if truth.are_allowed(gallery, moves) { result.moves == moves }
+  claim every who, deeds in result.kept { deeds == (kept.get(who) else []) }
 
   var so_far = Heist(gallery), made = List<Move>()
   for index, move in moves {
@@ -34,12 +42,17 @@ pub fn Attempt.new(gallery: Gallery, moves: [Move] = []) -> Attempt {
     if so_far.play(gallery, move) { made.push(move) }
   }
 
-  Attempt { heist: heist.replay(gallery, made), moves: made, gallery }
+  Attempt {
+    heist: heist.replay(gallery, made),
+    moves: made,
+    kept: List.filled_by(gallery.loops, who => kept.get(who) else []),
+    gallery,
+  }
 }
 
 // Makes the move, if it's allowed.
 pub fn Attempt.play(edit self, move: Move) {
-  claim identical(@gallery, old @gallery)
+  claim identical(@gallery, old @gallery) and @kept == old @kept
   claim @moves == if (old @heist).allows(@gallery, move) { old @moves + [move] } else { old @moves }
 
   if @heist.allows(@gallery, move) { @set_moves(@moves + [move]) }
@@ -47,7 +60,7 @@ pub fn Attempt.play(edit self, move: Move) {
 
 // Takes back the last move, even if that means returning to the loop before this one.
 pub fn Attempt.undo(edit self) {
-  claim identical(@gallery, old @gallery)
+  claim identical(@gallery, old @gallery) and @kept == old @kept
   claim @moves == (old @moves)[..max(old @moves.size - 1, 0)]
 
   if not @moves.is_empty() { @set_moves(copy @moves[..@moves.size - 1]) }
@@ -55,7 +68,7 @@ pub fn Attempt.undo(edit self) {
 
 // Takes back this loop's moves until it's no later than `turn`.
 pub fn Attempt.rewind_to(edit self, turn: Size) {
-  claim identical(@gallery, old @gallery)
+  claim identical(@gallery, old @gallery) and @kept == old @kept
   claim @moves.size <= old @moves.size and @moves == (old @moves)[..@moves.size]
   claim if turn < old @heist.deeds.size {
     is_rewound(old self, turn, self)
@@ -69,9 +82,9 @@ pub fn Attempt.rewind_to(edit self, turn: Size) {
   proof truth.last_move_goes_on(@gallery, @moves, @heist)
   earlier = @moves[..@moves.size - 1]
   start = loop_start(earlier)
-  kept = min(start + turn, earlier.size)
-  proof truth.each_move_takes_a_turn(@gallery, earlier, start, kept)
-  @set_moves(copy earlier[..kept])
+  count = min(start + turn, earlier.size)
+  proof truth.each_move_takes_a_turn(@gallery, earlier, start, count)
+  @set_moves(copy earlier[..count])
 }
 
 // `after` is the same loop as it was at `turn`, ready to be played on. It's earlier only if that
@@ -92,10 +105,45 @@ fn loop_start(moves: [Move]) -> Size {
   if moves.find_last_where(move => move is :loop_back) is some(index) { index + 1 } else { 0 }
 }
 
+// Goes back to `turn` in the loop of `who`, and keeps the rest of that loop and the later ones.
+pub fn Attempt.take_over(edit self, who: Who, turn: Size) {
+  require who <= @heist.pasts.size and turn <= @gallery.turns
+  claim identical(@gallery, old @gallery)
+
+  you = @heist.pasts.size
+  loops = @heist.pasts + [@heist.deeds + @kept[you]]
+  if who == you {
+    @rewind_to(turn)
+  } else {
+    self = Attempt(@gallery, moves_until(@moves, who, turn), @kept)
+  }
+
+  @kept[who] = without_closing_waits(loops[who][@heist.turn()..])
+  for later in who + 1..you + 1 { @kept[later] = without_closing_waits(loops[later]) }
+}
+
+// Returns the moves that lead to `turn` in an earlier self's loop. If that self had looped back by
+// then, they end with the turns for which it stood still.
+fn moves_until(moves: [Move], who: Who, turn: Size) -> List<Move> {
+  var made = List<Move>()
+  loops = moves.split_where(move => move is :loop_back)
+  for earlier in loops[..who] { made += earlier + [Move.loop_back] }
+
+  start = made.size
+  made.extend(loops[who].first_items(turn))
+  made.grow_to(start + turn, :act(:wait))
+  made
+}
+
+fn without_closing_waits(deeds: [Deed]) -> List<Deed> {
+  last = deeds.find_last_where(deed => deed is not :wait) else return []
+  copy deeds[..last + 1]
+}
+
 fn Attempt.set_moves(edit self, take moves: List<Move>) {
   proved require truth.are_allowed(@gallery, moves)
 
-  self = Attempt { heist: heist.replay(@gallery, moves), moves, gallery: @gallery }
+  self = Attempt { heist: heist.replay(@gallery, moves), moves, kept: @kept, gallery: @gallery }
 }
 
 // So an attempt that's been undone or rewound is just as it was when it last had those moves.

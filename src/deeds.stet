@@ -28,6 +28,15 @@ pub fn Deed.destination(self, from: Cell) -> Cell {
   }
 }
 
+// Returns what a player would ask for, to do this deed.
+pub fn Deed.action(self) -> Action {
+  match self {
+    :wait => :wait
+    :whistle => :whistle
+    :walk(direction) | :push(direction) | :pick_up(direction, _) => :step(direction)
+  }
+}
+
 // Returns the deed that an action amounts to, though something may stop it.
 pub fn intended(plan: Plan, world: World, who: Who, action: Action) -> Deed {
   if action is :whistle { return :whistle }

@@ -1,4 +1,5 @@
 // Helpers that the tests share.
+import ./attempt { Attempt }
 import ./gallery { Gallery, Story }
 import ./heist { Heist }
 import ./moves
@@ -23,4 +24,9 @@ pub fn room(rows: [Str]) -> Gallery {
 
 pub fn after(gallery: Gallery, written: Str) -> Heist {
   heist.replay(gallery, moves.literal(written))
+}
+
+// Writes each loop's kept moves as a save writes moves, with a slash between two loops.
+pub fn written_kept(attempt: Attempt) -> Text {
+  attempt.kept.map(deeds => moves.format(deeds.map(deed => moves.Move.act(deed.action())))).join("/")
 }
