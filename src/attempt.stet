@@ -122,6 +122,13 @@ pub fn Attempt.take_over(edit self, who: Who, turn: Size) {
   for later in who + 1..you + 1 { @kept[later] = without_closing_waits(loops[later]) }
 }
 
+pub fn Attempt.discard_kept(edit self) {
+  claim identical(self, Attempt { ..old self, kept: @kept })
+  claim every deeds in @kept { deeds.is_empty() }
+
+  @kept = List.filled(@gallery.loops, [])
+}
+
 // Returns the moves that lead to `turn` in an earlier self's loop. If that self had looped back by
 // then, they end with the turns for which it stood still.
 fn moves_until(moves: [Move], who: Who, turn: Size) -> List<Move> {

@@ -28,5 +28,7 @@ pub fn after(gallery: Gallery, written: Str) -> Heist {
 
 // Writes each loop's kept moves as a save writes moves, with a slash between two loops.
 pub fn written_kept(attempt: Attempt) -> Text {
-  attempt.kept.map(deeds => moves.format(deeds.map(deed => moves.Move.act(deed.action())))).join("/")
+  attempt.kept
+    .map(deeds => moves.format(deeds.map(deed => moves.Move.act(deed.action()))))
+    .join("/")
 }

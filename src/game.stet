@@ -2,17 +2,40 @@
 import ./attempt { Attempt }
 import ./heist { Heist }
 import ./moves { Move }
+import ./world { Who }
 
 pub type Game {
   pub readonly attempt: Attempt,
+  // The take that was set aside by the last takeover or swap.
+  pub readonly other: Attempt? = none,
   // The turn that's being looked at, unless that's the present.
   pub readonly cursor: Size? = none,
 }
+  claim if @other is some(other) { identical(other.gallery, @attempt.gallery) }
+  // A win discards the kept moves and the other take.
+  claim if @attempt.heist.status is :won {
+    @other is none and every deeds in @attempt.kept { deeds.is_empty() }
+  }
 
 // Everything that the player can do to a game.
-pub type Command = play(Move) | scrub(turns: Int) | undo | rewind | return_to_present
+pub type Command =
+  | play(Move)
+  | scrub(turns: Int)
+  | undo
+  | rewind
+  | return_to_present
+  | take_over(Who)
+  | swap_takes
 
-pub fn Game.new(attempt: Attempt) -> Game { Game { attempt } }
+// Every change to the attempt ends here, so however a win comes, it discards what was kept.
+pub fn Game.new(take attempt: Attempt, take other: Attempt? = none) -> Game {
+  proved require if other is some(aside) { identical(aside.gallery, attempt.gallery) }
+
+  if attempt.heist.status is not :won { return Game { attempt, other } }
+  var winner = attempt
+  winner.discard_kept()
+  Game { attempt: winner }
+}
 
 // Returns this loop's past, followed by what would happen if you stood still.
 pub fn Game.forecast(self) -> Heist { @attempt.heist.forecast(@attempt.gallery) }
@@ -29,6 +52,8 @@ pub fn Game.apply(edit self, command: Command) {
     :undo => @undo()
     :rewind => @rewind()
     :return_to_present => @return_to_present()
+    :take_over(who) => @take_over(who)
+    :swap_takes => @swap_takes()
   }
 }
 
@@ -59,7 +84,7 @@ pub fn Game.play(edit self, move: Move) {
 
   // A loop in which you've done nothing would be wasted, as by one Enter too many.
   if move is :loop_back and @attempt.heist.turn() == 0 { return }
-  @attempt.play(move)
+  @change(attempt => attempt.play(move))
 }
 
 pub fn Game.undo(edit self) {
@@ -73,7 +98,7 @@ pub fn Game.undo(edit self) {
     }
 
   if @cursor is not none { return @return_to_present() }
-  @attempt.undo()
+  @change(attempt => attempt.undo())
 }
 
 // Rewinds to the cursor, or with none to the start of this loop, or from there to the start of the
@@ -92,7 +117,35 @@ pub fn Game.rewind(edit self) {
     @attempt.moves == before.moves
   }
 
-  if @cursor is none and @attempt.heist.turn() == 0 { @attempt.undo() }
-  @attempt.rewind_to(@cursor else 0)
-  @return_to_present()
+  cursor = @cursor
+  @change(attempt => {
+    if cursor is none and attempt.heist.turn() == 0 { attempt.undo() }
+    attempt.rewind_to(cursor else 0)
+  })
+}
+
+// Takes over the loop of `who` at the turn on the screen, and sets the attempt aside.
+pub fn Game.take_over(edit self, who: Who) {
+  if not @can_take_over(who) { return }
+  var taken = copy @attempt
+  taken.take_over(who, @shown_turn())
+  self = Game(taken, @attempt)
+}
+
+fn Game.can_take_over(self, who: Who) -> Bool {
+  heist = @attempt.heist
+  heist.status is not :won
+    and (who < heist.pasts.size or (who == heist.pasts.size and @shown_turn() < heist.turn()))
+}
+
+pub fn Game.swap_takes(edit self) {
+  if @cursor is not none { return @return_to_present() }
+  if @other is some(other) { self = Game(other, @attempt) }
+}
+
+// Changes the attempt, and returns to the present.
+inline fn Game.change(edit self, change: fn(edit Attempt)) {
+  var changed = copy @attempt
+  change(edit changed)
+  self = Game(changed, @other)
 }

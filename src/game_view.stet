@@ -37,6 +37,9 @@ const scrub_keys: List<(Key, Int)> = [
   (:end, 1000),
 ]
 
+// The key that takes over each loop.
+const loop_keys: List<Key> = [:char('1'), :char('2'), :char('3'), :char('4')]
+
 const playing_keys: List<(Str, Str)> = [
   ("←↑↓→", "move"),
   ("Space", "wait"),
@@ -71,6 +74,11 @@ pub fn play(edit app: App, game: Game, rows: Size) {
     if ui.is_pressed(key) { app.change_game(:scrub(turns)) }
   }
 
+  for who, key in loop_keys {
+    if ui.is_pressed(key) { app.change_game(:take_over(who)) }
+  }
+
+  if ui.is_pressed(:char('t')) { app.change_game(:swap_takes) }
   if ui.is_pressed(:char('u')) or ui.is_pressed(:backspace) { app.change_game(:undo) }
 
   if ui.is_pressed(:char('r')) { app.change_game(:rewind) }

@@ -249,3 +249,11 @@ test "a win is kept if it's undone or rewound before it's saved" {
   expect app.game?.attempt.heist.status == :playing
   expect app.unsaved.best("cloakroom") == 2 and app.is_open(1)
 }
+
+test "a number takes over its loop, and t brings back the attempt" {
+  gallery = room(["S.."])
+  played = "l\rl\rl\rll["
+  number = each(1..5)
+  expect screen_after(gallery, "{played}{number}").contains("Loop {number} of 4   11:58:05")
+  expect screen_after(gallery, "{played}{number}t") == screen_after(gallery, "{played}]")
+}
