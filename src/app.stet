@@ -1,5 +1,4 @@
 // The state of the whole program, and the ways from one screen to another.
-import ./attempt { Attempt }
 import ./demo { Demo }
 import ./game { Command, Game }
 import ./museum { galleries }
@@ -23,7 +22,7 @@ pub type App {
 }
   // A win that's on the screen is in the progress.
   claim if @game is some(game) and game.attempt.heist.status is :won {
-    progress.accounts_for(@progress, game.attempt)
+    progress.accounts_for(@progress, game)
   }
   claim every method { progress.keeps_wins(old @progress, @progress) }
   // Each new win is waiting to be saved, and stays so until it has been.
@@ -52,12 +51,12 @@ pub fn App.enter_gallery(edit self) {
   if @is_open(@selected) { @begin(@progress.resume(galleries[@selected])) }
 }
 
-pub fn App.begin(edit self, attempt: Attempt) {
-  @page = if attempt.moves.is_empty() { :briefing } else { none }
+pub fn App.begin(edit self, game: Game) {
+  @page = if game.is_under_way() { none } else { :briefing }
 
   // Saved moves may win, if the gallery has changed since they were made.
-  if attempt.heist.status is :won { record(edit @progress, edit @unsaved, attempt) }
-  @game = Game(attempt)
+  if game.attempt.heist.status is :won { record(edit @progress, edit @unsaved, game) }
+  @game = game
 }
 
 pub fn App.leave_gallery(edit self) { (@game, @page) = (none, none) }
@@ -74,26 +73,27 @@ pub fn App.move_on(edit self) {
 pub fn App.change_game(edit self, command: Command) {
   claim if old @game is some(before)
       and @game is some(after)
-      and after.attempt.moves != before.attempt.moves {
-    progress.accounts_for(@progress, after.attempt)
-      and progress.accounts_for(@unsaved, after.attempt)
+      and (after.attempt != before.attempt or after.other != before.other) {
+    progress.accounts_for(@progress, after) and progress.accounts_for(@unsaved, after)
   } else {
     identical(@progress, old @progress) and identical(@unsaved, old @unsaved)
   }
 
   edit game = @game else return
-  before = copy game.attempt.moves
+  before = copy game
   game.apply(command)
-  if game.attempt.moves != before { record(edit @progress, edit @unsaved, game.attempt) }
+  if game.attempt != before.attempt or game.other != before.other {
+    record(edit @progress, edit @unsaved, game)
+  }
 }
 
-fn record(edit whole: Progress, edit unsaved: Progress, attempt: Attempt) {
-  claim progress.accounts_for(whole, attempt) and progress.keeps_wins(old whole, whole)
-  claim progress.accounts_for(unsaved, attempt) and progress.keeps_wins(old unsaved, unsaved)
+fn record(edit whole: Progress, edit unsaved: Progress, game: Game) {
+  claim progress.accounts_for(whole, game) and progress.keeps_wins(old whole, whole)
+  claim progress.accounts_for(unsaved, game) and progress.keeps_wins(old unsaved, unsaved)
   claim progress.has_new_wins(unsaved, old whole, whole)
 
-  whole.remember(attempt)
-  unsaved.remember(attempt)
+  whole.remember(game)
+  unsaved.remember(game)
 }
 
 pub fn App.mark_saved(edit self) { (@unsaved, @save_warning) = (Progress(), none) }

@@ -122,6 +122,8 @@ pub fn Attempt.take_over(edit self, who: Who, turn: Size) {
   for later in who + 1..you + 1 { @kept[later] = without_closing_waits(loops[later]) }
 }
 
+pub fn Attempt.has_kept(self) -> Bool { @kept.any(deeds => not deeds.is_empty()) }
+
 pub fn Attempt.discard_kept(edit self) {
   claim identical(self, Attempt { ..old self, kept: @kept })
   claim every deeds in @kept { deeds.is_empty() }

@@ -37,6 +37,10 @@ pub fn Game.new(take attempt: Attempt, take other: Attempt? = none) -> Game {
   Game { attempt: winner }
 }
 
+pub fn Game.is_under_way(self) -> Bool {
+  not @attempt.moves.is_empty() or @attempt.has_kept() or @other is not none
+}
+
 // Returns this loop's past, followed by what would happen if you stood still.
 pub fn Game.forecast(self) -> Heist { @attempt.heist.forecast(@attempt.gallery) }
 

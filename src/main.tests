@@ -187,3 +187,18 @@ test "moves that are still waiting to be saved survive Ctrl-C and a signal" with
     expect read_file("progress.json") == `{"galleries":{"cloakroom":{"moves":">>>"}}}`
   })
 }
+
+test "kept moves and the other take are there the next time" with scenarios {
+  on_machine(() => {
+    first = start()
+    press(first, "\r\rl\rw[1", "Loop 1 of 2   11:58:00")
+    quit(first)
+    expect read_file("progress.json")
+      == `{"galleries":{"cloakroom":{"moves":"","kept":[[{"walk":"east"}],["whistle"]],`
+        + `"other":{"moves":">/w"}}}}`
+
+    second = start()
+    expect screen(second).contains("under way")
+    press(second, "\rt", "Loop 2 of 2   11:58:05")
+  })
+}

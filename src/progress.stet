@@ -1,7 +1,9 @@
 // What the player has achieved, and where they've got to in each gallery.
 import json { Json }
 import ./attempt { Attempt }
+import ./deeds { Deed }
 import ./gallery { Gallery }
+import ./game { Game }
 import ./moves
 
 pub type WrittenMoves = Text where moves.parse(it) is not none, "isn't a list of moves"
@@ -11,7 +13,12 @@ pub data Record {
   best: Size? = none,
   // The moves of the attempt that's under way.
   moves: WrittenMoves = "",
+  // Its kept moves, loop by loop, if it has any.
+  kept: List<List<Deed>>? = none,
+  other: SavedTake? = none,
 }
+
+pub data SavedTake { moves: WrittenMoves, kept: List<List<Deed>>? = none }
 
 // Each record is kept under its gallery's id.
 pub type Progress { galleries: Map<Text, Record> = Map() }
@@ -27,26 +34,42 @@ pub fn Progress.has_win(self) -> Bool { @galleries.any((_, record) => record.bes
 pub fn Progress.best(self, id: Str) -> Size? { @galleries.get(id)?.best }
 
 pub fn Progress.is_under_way(self, id: Str) -> Bool {
-  @galleries.get(id) is some(record) and not record.moves.is_empty()
+  @galleries.get(id) is some(record)
+    and (not record.moves.is_empty() or record.kept is not none or record.other is not none)
 }
 
 // Returns the attempt that's under way at a gallery, or a new one.
-pub fn Progress.resume(self, gallery: Gallery) -> Attempt {
-  claim identical(result.gallery, gallery)
-  claim @galleries.has(gallery.id) or result.moves.size == 0
+pub fn Progress.resume(self, gallery: Gallery) -> Game {
+  claim identical(result.attempt.gallery, gallery)
+  claim @galleries.has(gallery.id) or result.attempt.moves.size == 0
 
-  // An attempt that was kept comes back with the same moves, and so just as it was.
-  claim every kept: Attempt {
-    if identical(kept.gallery, gallery) and has_attempt(self, kept) { result.moves == kept.moves }
+  // Both takes come back with the same moves and the same kept moves, and so just as they were.
+  claim every left: Game {
+    if identical(left.attempt.gallery, gallery) and has_attempt(self, left) {
+      is_same_take(result.attempt, left.attempt)
+        and if left.other is some(other) {
+          result.other is some(resumed) and is_same_take(resumed, other)
+        } else {
+          result.other is none
+        }
+    }
   }
 
-  record = @galleries.get(gallery.id) else return Attempt(gallery)
-  Attempt(gallery, moves.parse(record.moves) else panic("a record's moves are valid"))
+  record = @galleries.get(gallery.id) else return Game(Attempt(gallery))
+  Game(
+    read_take(gallery, record.moves, record.kept),
+    record.other.map(other => read_take(gallery, other.moves, other.kept)),
+  )
 }
 
-// Keeps an attempt's moves, or if it has been won, how many loops it took.
-pub fn Progress.remember(edit self, attempt: Attempt) {
-  claim keeps_wins(old self, self) and accounts_for(self, attempt)
+fn read_take(gallery: Gallery, written: WrittenMoves, kept: List<List<Deed>>?) -> Attempt {
+  Attempt(gallery, moves.parse(written) else panic("a record's moves are valid"), kept else [])
+}
+
+// Keeps both takes of an attempt, or if it has been won, how many loops it took.
+pub fn Progress.remember(edit self, game: Game) {
+  spec attempt = game.attempt
+  claim keeps_wins(old self, self) and accounts_for(self, game)
 
   // Nothing but a win clears a gallery, and no other gallery's record is touched.
   claim @best(attempt.gallery.id) == (old self).best(attempt.gallery.id)
@@ -57,14 +80,21 @@ pub fn Progress.remember(edit self, attempt: Attempt) {
     id == attempt.gallery.id or @galleries.get(id) == (old @galleries).get(id)
   }
 
-  record = if attempt.heist.status is :won {
-    Record { best: attempt.heist.pasts.size + 1 }
+  record = if game.attempt.heist.status is :won {
+    Record { best: game.attempt.heist.pasts.size + 1 }
   } else {
-    // allow(slow-guard): an attempt has a few hundred moves at most.
-    Record { moves: moves.format(attempt.moves) }
+    SavedTake { moves: written, kept } = write_take(game.attempt)
+    Record { moves: written, kept, other: game.other.map(other => write_take(other)) }
   }
 
-  @put(attempt.gallery.id, record)
+  @put(game.attempt.gallery.id, record)
+}
+
+fn write_take(attempt: Attempt) -> SavedTake {
+  kept = if attempt.has_kept() { some(attempt.kept) } else { none }
+
+  // allow(slow-guard): an attempt has a few hundred moves at most.
+  SavedTake { moves: moves.format(attempt.moves), kept }
 }
 
 // Takes in records that are newer than these.
@@ -77,27 +107,50 @@ pub fn Progress.absorb(edit self, newer: Progress) {
   for id, record in newer.galleries { @put(id, record) }
 }
 
-// Takes the record's moves, and its result too if that's better than the one so far.
+// Takes the record's attempt, and its result too if that's better than the one so far.
 fn Progress.put(edit self, id: Str, record: Record) {
-  @galleries[id] = Record { best: better(@best(id), record.best), moves: record.moves }
+  @galleries[id] = Record { ..record, best: better(@best(id), record.best) }
 }
 
 fn better(first: Size?, second: Size?) -> Size? {
   if first is some(a) and second is some(b) { min(a, b) } else { first else second }
 }
 
-// The progress has the attempt's win, or if it isn't won, its moves.
-pub spec fn accounts_for(progress: Progress, attempt: Attempt) -> Bool {
+// The progress has the attempt's win, or if it isn't won, both of its takes.
+pub spec fn accounts_for(progress: Progress, game: Game) -> Bool {
+  attempt = game.attempt
   if attempt.heist.status is :won {
     has_cleared(progress, attempt.gallery.id, attempt.heist.pasts.size + 1)
   } else {
-    has_attempt(progress, attempt)
+    has_attempt(progress, game)
   }
 }
 
-spec fn has_attempt(progress: Progress, attempt: Attempt) -> Bool {
-  progress.galleries.get(attempt.gallery.id) is some(record)
-    and moves.spells(record.moves, attempt.moves)
+spec fn has_attempt(progress: Progress, game: Game) -> Bool {
+  progress.galleries.get(game.attempt.gallery.id) is some(record)
+    and spells_take(record.moves, record.kept, game.attempt)
+    and if game.other is some(other) {
+      record.other is some(saved) and spells_take(saved.moves, saved.kept, other)
+    } else {
+      record.other is none
+    }
+}
+
+spec fn spells_take(written: Text, kept: List<List<Deed>>?, attempt: Attempt) -> Bool {
+  moves.spells(written, attempt.moves)
+    and if kept is some(loops) {
+      loops == attempt.kept
+    } else {
+      every deeds in attempt.kept { deeds.size == 0 }
+    }
+}
+
+spec fn is_same_take(first: Attempt, second: Attempt) -> Bool {
+  first.moves == second.moves and first.kept == second.kept
+}
+
+spec fn is_same_attempt(first: Record, second: Record) -> Bool {
+  first.moves == second.moves and first.kept == second.kept and first.other == second.other
 }
 
 spec fn has_cleared(progress: Progress, id: Text, loops: Int) -> Bool {
@@ -123,7 +176,7 @@ pub spec fn has_new_wins(changes: Progress, before: Progress, after: Progress) -
 // The progress has every win and every attempt that's in `newer`.
 pub spec fn takes_in(progress: Progress, newer: Progress) -> Bool {
   keeps_wins(newer, progress) and every id, record in newer.galleries {
-    progress.galleries.get(id) is some(merged) and merged.moves == record.moves
+    progress.galleries.get(id) is some(merged) and is_same_attempt(merged, record)
   }
 }
 
@@ -131,6 +184,6 @@ pub spec fn takes_in(progress: Progress, newer: Progress) -> Bool {
 pub spec fn builds_on(progress: Progress, older: Progress, changes: Progress) -> Bool {
   keeps_wins(older, progress) and every id, record in older.galleries {
     changes.galleries.has(id)
-      or (progress.galleries.get(id) is some(merged) and merged.moves == record.moves)
+      or (progress.galleries.get(id) is some(merged) and is_same_attempt(merged, record))
   }
 }

@@ -2,7 +2,7 @@ import ./fixtures { room }
 
 const hall = room(["S$E"])
 
-fn attempt_after(written: Str) -> Attempt { Attempt(hall, moves.literal(written)) }
+fn attempt_after(written: Str) -> Game { Game(Attempt(hall, moves.literal(written))) }
 
 test "an attempt is resumed where it was left, unless it was won" {
   var progress = Progress()
@@ -18,4 +18,40 @@ test "only a better win replaces the best" {
     progress.remember(attempt_after(written))
     expect progress.best(hall.id) == best
   }
+}
+
+fn saved_and_loaded(game: Game) -> Progress {
+  var progress = Progress()
+  progress.remember(game)
+  json.decode_saved<Progress>(json.encode(progress))
+}
+
+test "an attempt is under way, and resumes, even if kept moves or another take are all that it has" {
+  kept = Attempt(hall, [], [[], [:wait, :pick_up(:east, :prize), :push(:north), :whistle]])
+  game = each(Game(kept), Game(Attempt(hall), kept), Game(Attempt(hall), Attempt(hall)))
+  progress = saved_and_loaded(game)
+  expect progress.is_under_way(hall.id) and game.is_under_way()
+  expect progress.resume(hall) == game
+}
+
+test "an attempt with nothing in it isn't under way" {
+  expect not saved_and_loaded(attempt_after("")).is_under_way(hall.id)
+}
+
+test "a save from before there were takes still opens" {
+  progress = json.decode_saved<Progress>(`{"galleries":{"test":{"best":3,"moves":"./>"}}}`)
+  expect progress.resume(hall) == attempt_after("./>") and progress.best(hall.id) == 3
+}
+
+test "moves that were kept for a loop that the gallery no longer has are dropped" {
+  progress = saved_and_loaded(Game(Attempt(hall, [], [[:whistle], [], [:whistle]])))
+  expect progress.resume(Gallery { ..hall, loops: 2 }).attempt.kept == [[Deed.whistle], []]
+}
+
+test "another take that turns out to win does so when it's swapped in" {
+  written = `{"galleries":{"test":{"moves":".","other":{"moves":">>","kept":[["whistle"]]}}}}`
+  var game = json.decode_saved<Progress>(written).resume(hall)
+  expect game.attempt.heist.status is :playing
+  game.swap_takes()
+  expect game == attempt_after(">>")
 }

@@ -2,13 +2,14 @@ import sim
 import system { FakeDisk }
 import tasks
 import ./attempt { Attempt }
+import ./game { Game }
 import ./museum { galleries }
 
 with Fs, Disk, FileInfo, FileControl = FakeDisk.new()
 
 fn after_win(index: Size) -> Progress {
   var changes = Progress()
-  changes.remember(Attempt(galleries[index], galleries[index].solution))
+  changes.remember(Game(Attempt(galleries[index], galleries[index].solution)))
   changes
 }
 
@@ -37,7 +38,7 @@ test "a file that's damaged while the game runs isn't written over" {
 
 test "copies of the game that save at the same moment keep one another's wins" {
   var half_played = Progress()
-  half_played.remember(Attempt(galleries[0], [:act(:wait)]))
+  half_played.remember(Game(Attempt(galleries[0], [:act(:wait)])))
   simulate(only: [], () => {
     _ = tasks.map(
       [first_win, second_win, half_played],

@@ -2,6 +2,7 @@ import json
 import ./attempt { Attempt }
 import ./fixtures { room }
 import ./gallery { Gallery }
+import ./game { Game }
 import ./moves
 import ./museum
 import ./progress { Progress }
@@ -20,7 +21,7 @@ fn render(edit session: ui.Session, edit app: App) -> Text {
 
 fn screen_after(gallery: Gallery, keys: Str, size: (Int, Int) = (80, 24)) -> Text {
   var app = App(Progress())
-  app.begin(Attempt(gallery))
+  app.begin(Game(Attempt(gallery)))
   app.page = none
   press(edit app, keys, size)
 }
@@ -119,7 +120,7 @@ test "an attempt is still there after a visit to the lobby" {
 test "each solution plays by itself to a win, and leaves the attempt and the progress alone" {
   var app = App(Progress()), session = ui.Session.new((80, 24))
   gallery = museum.galleries[each(0..museum.galleries.size)]
-  app.begin(Attempt(gallery))
+  app.begin(Game(Attempt(gallery)))
   _ = press(edit app, "\rl")
   before = copy app
 
@@ -187,7 +188,7 @@ test "any keys at any size leave a screen to look at" (
 ) {
   var app = App(Progress())
   gallery = museum.galleries[Int(index) % museum.galleries.size]
-  app.begin(Attempt(gallery, gallery.solution.first_items(Int(index) / 2)))
+  app.begin(Game(Attempt(gallery, gallery.solution.first_items(Int(index) / 2))))
   size = (70 + Int(columns) / 2, 15 + Int(rows) / 4)
   for key in keys.first_items(12) {
     expect not press(edit app, every_key[Int(key) % every_key.size], size).is_blank()
@@ -221,25 +222,25 @@ test "a paradox is drawn on its own turn and no other" {
 }
 
 // Unlike the keys above, these never leave the gallery.
-const playing_keys = ["h", "j", "k", "l", " ", "w", "\r", "u", "r", "[", "]", "\{"]
+const playing_keys = ["h", "j", "k", "l", " ", "w", "\r", "u", "r", "[", "]", "\{", "1", "2", "t"]
 
 test "after any play, what's waiting to be saved reads back as the attempt or its win" (
   keys: List<u8>,
 ) {
   gallery = room(["kS$E", "a.K."])
   var app = App(Progress())
-  app.begin(Attempt(gallery))
+  app.begin(Game(Attempt(gallery)))
   app.page = none
   for key in keys.first_items(12) {
     _ = press(edit app, playing_keys[Int(key) % playing_keys.size])
-    shown = app.game?.attempt else panic("the gallery was left")
+    shown = app.game else panic("the gallery was left")
     saved = json.decode_saved<Progress>(json.encode(app.unsaved))
-    if shown.heist.status is :won {
-      expect saved.best(gallery.id) == shown.heist.pasts.size + 1
+    if shown.attempt.heist.status is :won {
+      expect saved.best(gallery.id) == shown.attempt.heist.pasts.size + 1
       return
     }
 
-    expect saved.resume(gallery) == shown
+    expect saved.resume(gallery) == Game(shown.attempt, shown.other)
   }
 }
 
