@@ -5,6 +5,7 @@ import ./deeds { Deed }
 import ./gallery { Gallery }
 import ./heist { Heist }
 import ./moves { Move }
+import ./playback { Stop }
 import ./truth
 import ./world { Who }
 
@@ -120,6 +121,37 @@ pub fn Attempt.take_over(edit self, who: Who, turn: Size) {
 
   @kept[who] = without_closing_waits(loops[who][@heist.turn()..])
   for later in who + 1..you + 1 { @kept[later] = without_closing_waits(loops[later]) }
+}
+
+// Plays kept moves for as long as they go as they did. Returns what stopped them, unless they ran
+// out, or midnight came, or the attempt ended.
+pub fn Attempt.play_kept(edit self) -> Stop? {
+  claim identical(@gallery, old @gallery)
+
+  var now = copy @heist, made = copy @moves, kept = copy @kept, stop: Stop? = none
+  while playback.next_move(now, kept) is some(move) {
+    you = now.pasts.size
+    var next = copy now
+    if not next.play(@gallery, move) { panic("moves are kept only for the gallery's loops") }
+    stop = playback.objection(now, kept[you].first(), next)
+    if stop is not none { break }
+
+    now = next
+    made.push(move)
+    if not kept[you].is_empty() { kept[you].remove(0) }
+  }
+
+  @set_moves(made)
+  @kept = kept
+  stop
+}
+
+// Drops this loop's next kept move, if it has one.
+pub fn Attempt.drop_kept(edit self) {
+  claim identical(self, Attempt { ..old self, kept: @kept })
+
+  edit deeds = @kept[@heist.pasts.size]
+  if not deeds.is_empty() { deeds.remove(0) }
 }
 
 pub fn Attempt.has_kept(self) -> Bool { @kept.any(deeds => not deeds.is_empty()) }

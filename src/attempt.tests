@@ -1,4 +1,7 @@
+import ./devices { Laser }
 import ./fixtures { room, written_kept }
+import ./grid { cell }
+import ./turns { Paradox }
 
 fn attempt_after(written: Str) -> Attempt { Attempt(room(["kS$E"]), moves.literal(written)) }
 
@@ -94,4 +97,71 @@ test "in a second takeover, my loop's kept moves follow its deeds, and later loo
   (who, expected) = each((0, ". | w/..w/.w/"), (1, ".w/. | <>/.w/.w/"))
   attempt.take_over(who, 1)
   expect written(attempt) == expected
+}
+
+// Takes over the first loop at its start, makes the `inserted` moves, and presses Tab.
+fn retimed(gallery: Gallery, made: Str, inserted: Str) -> (Text, Stop?) {
+  var attempt = Attempt(gallery, moves.literal(made))
+  attempt.take_over(0, 0)
+  for move in moves.literal(inserted) { attempt.play(move) }
+  stop = attempt.play_kept()
+  (written(attempt), stop)
+}
+
+fn stop_at(turn: Size, trouble: playback.Trouble, is_loop_back: Bool = false) -> Stop? {
+  Stop { turn, trouble, is_loop_back }
+}
+
+test "Tab loops back while a later loop has moves, and stands still through one that has none" {
+  expect retimed(room(["S."]), "></../.w/..", "") == ("></./.w | ///", none)
+  expect retimed(room(["S."]), "../w", "") == ("./w | ///", none)
+}
+
+test "Tab stops before a move that would be blocked" {
+  expect retimed(room(["S.."]), ">>w/w", ">") == (">> | >w/w//", stop_at(3, :blocked(:wall)))
+}
+
+test "Tab stops before a move that would be a different deed" {
+  expect retimed(room(["S.x."]), ">", ">")
+    == ("> | >///", stop_at(2, :changed(:walk(:east), :push(:east))))
+  expect retimed(room(["Sk"]), ">", "><")
+    == (">< | >///", stop_at(3, :changed(:pick_up(:east, :key), :walk(:east))))
+}
+
+test "Tab stops before a move or a loop back that would get me caught" {
+  laser = Laser { at: cell(2, 0), facing: :west, rhythm: "...*" }
+  gallery = Gallery { ..room(["S.#"]), lasers: [laser] }
+  expect retimed(gallery, "></w", "..") == (".. | ></w//", stop_at(3, :caught(:laser)))
+  expect retimed(gallery, "w/w", ">") == (">w | /w//", stop_at(3, :caught(:laser), true))
+}
+
+test "Tab stops before a move, a loop back or an escape that would end in a paradox" {
+  (made, inserted, expected, turn) = each(
+    (".>/>w", "", ".>/> | /w//", 2),
+    ("./w/w", "....>/>", "....>/>w | //w/", 5),
+    ("....>/>>", "", "....>/> | />//", 5),
+  )
+
+  (left, stop) = retimed(room(["S$E"]), made, inserted)
+  expect left == expected and stop?.turn == turn
+  expect stop?.trouble is some(:paradox(Paradox { who: 0, cause: :stopped(_, _), .. }))
+}
+
+test "Tab stops at midnight if this loop has moves left, and loops back from there if it hasn't" {
+  gallery = Gallery { ..room(["S."]), turns: 3 }
+  expect retimed(gallery, "><w/w", ".") == (".>< | w/w//", none)
+  expect retimed(gallery, "></w", ".") == (".></w | ///", none)
+}
+
+test "Tab does nothing once the attempt has ended" {
+  expect retimed(room(["Sk"]), "w/w/w", ".>/>.") == (".>/>. | w/w/w/", none)
+}
+
+test "dropping takes this loop's next kept move, and no other loop's" {
+  var attempt = attempt_after(".w/w")
+  attempt.take_over(0, 0)
+  for expected in [" | w/w//", " | /w//", " | /w//"] {
+    attempt.drop_kept()
+    expect written(attempt) == expected
+  }
 }
