@@ -2,6 +2,7 @@
 import ./attempt { Attempt }
 import ./heist { Heist }
 import ./moves { Move }
+import ./playback { Stop }
 import ./world { Who }
 
 pub type Game {
@@ -10,6 +11,8 @@ pub type Game {
   pub readonly other: Attempt? = none,
   // The turn that's being looked at, unless that's the present.
   pub readonly cursor: Size? = none,
+  // Why Tab stopped, if the attempt is still as Tab left it.
+  pub readonly stop: Stop? = none,
 }
   claim if @other is some(other) { identical(other.gallery, @attempt.gallery) }
   // A win discards the kept moves and the other take.
@@ -25,6 +28,8 @@ pub type Command =
   | rewind
   | return_to_present
   | take_over(Who)
+  | play_kept
+  | drop_kept
   | swap_takes
 
 // Every change to the attempt ends here, so however a win comes, it discards what was kept.
@@ -57,6 +62,8 @@ pub fn Game.apply(edit self, command: Command) {
     :rewind => @rewind()
     :return_to_present => @return_to_present()
     :take_over(who) => @take_over(who)
+    :play_kept => @play_kept()
+    :drop_kept => @drop_kept()
     :swap_takes => @swap_takes()
   }
 }
@@ -142,6 +149,19 @@ fn Game.can_take_over(self, who: Who) -> Bool {
     and (who < heist.pasts.size or (who == heist.pasts.size and @shown_turn() < heist.turn()))
 }
 
+pub fn Game.play_kept(edit self) {
+  if @cursor is not none { return @return_to_present() }
+  var played = copy @attempt
+  stop = played.play_kept()
+  self = Game(played, @other)
+  @stop = stop
+}
+
+pub fn Game.drop_kept(edit self) {
+  if @cursor is not none { return @return_to_present() }
+  @change(attempt => attempt.drop_kept())
+}
+
 pub fn Game.swap_takes(edit self) {
   if @cursor is not none { return @return_to_present() }
   if @other is some(other) { self = Game(other, @attempt) }
@@ -151,5 +171,5 @@ pub fn Game.swap_takes(edit self) {
 inline fn Game.change(edit self, change: fn(edit Attempt)) {
   var changed = copy @attempt
   change(edit changed)
-  self = Game(changed, @other)
+  if changed == @attempt { @cursor = none } else { self = Game(changed, @other) }
 }

@@ -84,3 +84,13 @@ test "a win discards the kept moves and the other take, and no loop can be taken
   game.return_to_present()
   expect game == won
 }
+
+test "Tab, x and t while scrubbing only return to the present" {
+  var game = game_after(">>>")
+  game.scrub(-2)
+  game.take_over(0)
+  before = copy game
+  game.scrub(each(-1, 1))
+  game.apply(each(Command.play_kept, :drop_kept, :swap_takes))
+  expect game == before
+}

@@ -78,6 +78,8 @@ pub fn play(edit app: App, game: Game, rows: Size) {
     if ui.is_pressed(key) { app.change_game(:take_over(who)) }
   }
 
+  if ui.is_pressed(:tab) { app.change_game(:play_kept) }
+  if ui.is_pressed(:char('x')) { app.change_game(:drop_kept) }
   if ui.is_pressed(:char('t')) { app.change_game(:swap_takes) }
   if ui.is_pressed(:char('u')) or ui.is_pressed(:backspace) { app.change_game(:undo) }
 

@@ -37,7 +37,12 @@ pub fn objection(before: Heist, kept: Deed?, after: Heist) -> Stop? {
   if kept is some(deed) {
     (turn, done) = (before.turn() + 1, after.deeds[before.turn()])
     if done != deed {
-      trouble: Trouble = if after.bump is some(obstacle) { :blocked(obstacle) } else { :changed(deed, done) }
+      trouble: Trouble = if after.bump is some(obstacle) {
+        :blocked(obstacle)
+      } else {
+        :changed(deed, done)
+      }
+
       return Stop { turn, trouble, is_loop_back: false }
     }
   }

@@ -177,6 +177,13 @@ const every_key = [
   "v",
   "?",
   "b",
+  "1",
+  "2",
+  "3",
+  "4",
+  "\t",
+  "x",
+  "t",
   "\x1b",
 ]
 
@@ -197,8 +204,7 @@ test "any keys at any size leave a screen to look at" (
 
 test "the longest paradox is told in full on the smallest screen" {
   screen = screen_after(room(["Sx..", "...."]), " ".repeat(20) + "l\rjllk\r", (80, 17))
-  told = screen.words().list().join(" ")
-  expect told.contains(
+  expect unwrapped(screen).contains(
     "PARADOX at 11:59:45 (turn 21): Self 1 can't push the crate east, because there's no room "
       + "behind the crate. Press u to undo, or v for a solution."
   )
@@ -222,7 +228,25 @@ test "a paradox is drawn on its own turn and no other" {
 }
 
 // Unlike the keys above, these never leave the gallery.
-const playing_keys = ["h", "j", "k", "l", " ", "w", "\r", "u", "r", "[", "]", "\{", "1", "2", "t"]
+const playing_keys = [
+  "h",
+  "j",
+  "k",
+  "l",
+  " ",
+  "w",
+  "\r",
+  "u",
+  "r",
+  "[",
+  "]",
+  "\{",
+  "1",
+  "2",
+  "t",
+  "x",
+  "\t",
+]
 
 test "after any play, what's waiting to be saved reads back as the attempt or its win" (
   keys: List<u8>,
@@ -257,4 +281,46 @@ test "a number takes over its loop, and t brings back the attempt" {
   number = each(1..5)
   expect screen_after(gallery, "{played}{number}").contains("Loop {number} of 4   11:58:05")
   expect screen_after(gallery, "{played}{number}t") == screen_after(gallery, "{played}]")
+}
+
+const home = "\x1b[H"
+
+// Returns the screen's words as one line, however they were wrapped.
+fn unwrapped(screen: Str) -> Text { screen.words().list().join(" ") }
+
+test "Tab's reason is shown in the present, until the attempt changes" {
+  (gallery, stopped) = (room(["S."]), "l{home}1l\t")
+  reason = "Tab stops here, because the way would be blocked at turn 2."
+  expect screen_after(gallery, stopped + each("", "\t", "[]", "4")).contains(reason)
+  expect not screen_after(gallery, stopped + each("[", "]", "h", "u", "x", "t")).contains(reason)
+}
+
+test "Tab's reason comes before the forecast's warning, and fits the smallest screen" {
+  keys = " ".repeat(20) + "l\rw\rw{home}2jllk\t"
+  expect unwrapped(screen_after(room(["Sx..", "...."]), keys, (80, 17))).contains(
+    "Tab stops before looping back, because there would be a paradox at turn 21: Self 1 can't "
+      + "push the crate east, because there's no room behind the crate."
+  )
+}
+
+test "Tab says that it has stopped at midnight, even in the last loop" {
+  gallery = Gallery { ..room(["S."]), loops: 1, turns: 3 }
+  expect unwrapped(screen_after(gallery, "lhl{home}1 \t"))
+    .contains("Midnight strikes with 1 move still kept for this loop, and the watch has no loops")
+}
+
+test "a win that Tab reaches counts like any other" {
+  var app = App(Progress())
+  solution = keys_for(museum.galleries[0].solution)
+  _ = press(edit app, "\r\r" + solution.first_bytes(solution.size - 1) + "[2l")
+  expect press(edit app, "\t").contains("history holds")
+  expect app.unsaved.best("cloakroom") == 2 and not app.unsaved.is_under_way("cloakroom")
+}
+
+test "the keys for taking over do nothing while a solution is watched" {
+  var app = App(Progress())
+  _ = press(edit app, "\r\rl\rll[1v]]]]]]]]")
+  before = copy app
+  _ = press(edit app, each("1", "2", "\t", "x", "t"))
+  expect app == before
 }

@@ -1,10 +1,12 @@
 // Puts what happens in the game into words.
+import ./attempt { Attempt }
 import ./deeds { Deed, Obstacle }
 import ./gallery { Gallery }
 import ./game { Game }
 import ./heist { Heist }
 import ./moves { Move }
 import ./plan { Circuit, Item }
+import ./playback { Stop }
 import ./security { Catcher }
 import ./turns { Paradox }
 import ./world { Who, World }
@@ -62,6 +64,39 @@ fn obstacle(cause: Obstacle, you: Who) -> Text {
   }
 }
 
+// Says what would go wrong if Tab went on, and when.
+fn stopped(gallery: Gallery, stop: Stop, you: Who) -> Text {
+  at = "at turn {stop.turn}"
+  reason = match stop.trouble {
+    :blocked(cause) => "{obstacle_ahead(cause)} {at}"
+    :changed(kept, now) => "the {deed_name(kept)} {at} would now {deed(now)}"
+    :paradox(broken) => "there would be a paradox {at}: {paradox(gallery, broken, you)}"
+    :caught(by) => "{catcher(gallery, by)} would catch you {at}"
+  }
+
+  "Tab stops {if stop.is_loop_back { "before looping back" } else { "here" }}, because {reason}."
+}
+
+table deed_name(done: Deed) -> Str {
+  :wait          => "wait"
+  :whistle       => "whistle"
+  :walk(_)       => "walk"
+  :push(_)       => "push"
+  :pick_up(_, _) => "pickup"
+}
+
+fn obstacle_ahead(cause: Obstacle) -> Text {
+  match cause {
+    :wall => "the way would be blocked"
+    :shut_door(circuit) => "door {letter(circuit)} would be shut"
+    :crate_in_way => "a crate would be in the way"
+    :crate_gone => "the crate would be gone"
+    :crate_stuck => "there would be no room behind the crate"
+    :locked_door => "the door would be locked"
+    :item_gone(item, _) => "the {item.name} would be gone"
+  }
+}
+
 pub type Tone = calm | warning | failure | success
 
 pub data Message { tone: Tone, text: Text }
@@ -89,6 +124,10 @@ pub fn message(game: Game, forecast: Heist) -> Message {
     return Message { tone: :calm, text: "This was {ago} ago. Press r to rewind to here." }
   }
 
+  if turn == heist.turn() and heist.status is :playing and game.stop is some(stop) {
+    return Message { tone: :warning, text: stopped(gallery, stop, heist.now().you()) }
+  }
+
   if heist.status is :playing and forecast.status is :paradox(coming) {
     reason = paradox(gallery, coming, heist.now().you())
     return Message {
@@ -108,16 +147,17 @@ pub fn message(game: Game, forecast: Heist) -> Message {
     return Message { tone: :calm, text: "This is what will happen if you stand still." }
   }
 
-  status(gallery, heist)
+  status(game.attempt)
 }
 
 // Says how the attempt stands, and what the player can do about it.
-fn status(gallery: Gallery, heist: Heist) -> Message {
+fn status(attempt: Attempt) -> Message {
+  (gallery, heist) = (attempt.gallery, attempt.heist)
   now = time(gallery, heist.turn())
   match heist.status {
     :playing => Message { tone: :calm, text: news(gallery, heist) }
-    :midnight => Message { tone: :warning, text: "Midnight strikes. Press Enter to loop back." }
-    :out_of_time => ended("Midnight strikes, and the watch has no loops left.")
+    :midnight => Message { tone: :warning, text: "{midnight(attempt)}. Press Enter to loop back." }
+    :out_of_time => ended("{midnight(attempt)}, and the watch has no loops left.")
     :paradox(broken) => announcement(gallery, broken, heist.now().you())
     :caught(by) => ended("CAUGHT by {catcher(gallery, by)} at {now}.")
     :won => Message {
@@ -125,6 +165,13 @@ fn status(gallery: Gallery, heist: Heist) -> Message {
       text: "You're out with {gallery.story.prize}, and history holds. Press Enter.",
     }
   }
+}
+
+// Midnight is where Tab stops if this loop has kept moves that don't fit in it.
+fn midnight(attempt: Attempt) -> Text {
+  left = attempt.kept[attempt.heist.pasts.size].size
+  if left == 0 { return "Midnight strikes" }
+  "Midnight strikes with {left.with_noun("move", "moves")} still kept for this loop"
 }
 
 // Returns the message for a solution that's being watched.

@@ -30,3 +30,19 @@ test "a paradox is announced at its own time" {
   expect announcement(guarded, broken, 1).text
     .starts_with("PARADOX at 11:59:05 (turn 13): Self 1 is caught by Otto")
 }
+
+fn told_stop(trouble: playback.Trouble) -> Text {
+  stopped(guarded, Stop { turn: 3, trouble, is_loop_back: false }, 3)
+    .trim_prefix("Tab stops here, because ")
+}
+
+test told_stop {
+  :blocked(:wall)                               => "the way would be blocked at turn 3."
+  :blocked(:shut_door(:b))                      => "door B would be shut at turn 3."
+  :blocked(:locked_door)                        => "the door would be locked at turn 3."
+  :blocked(:crate_stuck)                        => "there would be no room behind the crate at turn 3."
+  :changed(:walk(:east), :push(:east))          => "the walk at turn 3 would now push the crate east."
+  :changed(:push(:east), :walk(:east))          => "the push at turn 3 would now walk east."
+  :changed(:pick_up(:west, :key), :walk(:west)) => "the pickup at turn 3 would now walk west."
+  :caught(:guard(1))                            => "Nell would catch you at turn 3."
+}
