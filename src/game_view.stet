@@ -9,6 +9,7 @@ import ./game { Game }
 import ./heist { Heist }
 import ./moves { Move }
 import ./palette
+import ./playback
 import ./timeline_view
 import ./words { Message }
 
@@ -117,6 +118,12 @@ fn draw(game: Game, forecast: Heist, message: Message, rows: Size) {
   ui.row(padding: (1, 0), () => {
     ui.label(gallery.title, style: Style { bold: true })
     ui.spacer()
+    left = playback.moves_left(game.attempt.heist, game.attempt.kept)
+    if left > 0 {
+      ui.label("Tab: {left.with_noun("move", "moves")} to play", style: palette.of_tone(:warning))
+      ui.spacer()
+    }
+
     ui.label("Loop {forecast.pasts.size + 1} of {gallery.loops}   ")
     ui.label(words.time(gallery, turn), style: Style {
       bold: true,

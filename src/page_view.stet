@@ -5,12 +5,14 @@ import ./gallery { Gallery }
 import ./game_view
 
 const help = """
-  ←↑↓→ hjkl  step, push, pick up     [ ] \{ }  scrub through time
-  Space .    wait a turn             r        rewind to the cursor,
-  w          whistle                          or redo the loop
-  Enter      stay until midnight,    v        watch a solution
-             and loop back           b        read the briefing
-  u          undo a move             Esc, q   lobby, quit
+  ←↑↓→ hjkl  step, push, pick up   [ ] \{ }  scrub through time
+  Space .    wait a turn           r        rewind to the cursor,
+  w          whistle                        or redo the loop
+  Enter      stay until midnight,  1 to 4   take over that loop
+             and loop back         Tab      play kept moves (^>v<.w)
+  u          undo a move           x        drop the next kept move
+  v          watch a solution      t        swap to the other take
+  b          read the briefing     Esc, q   lobby, quit
 
   @ is you, and 1, 2 and 3 are your earlier selves. Take $$ to EXIT.
   Don't end a turn in a guard's sight (····) or in a laser (║ ═).
@@ -20,7 +22,9 @@ const help = """
   """
 
 pub fn show(edit app: App, gallery: Gallery, page: Page) {
-  ui.dialog(page.name, gallery.title, width: :fixed(72), gap: 1, children: () => {
+  // The help needs every row of the smallest screen.
+  gap = if page is :help { 0 } else { 1 }
+  ui.dialog(page.name, gallery.title, width: :fixed(72), gap: gap, children: () => {
     match page {
       :briefing => {
         ui.text(gallery.story.briefing)

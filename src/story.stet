@@ -39,7 +39,9 @@ pub const gems = Story {
   briefing: "Three lasers blink to their own rhythms. Two more go off only while their switches "
     + "are down, and there's just one earlier self to press both.\n\n"
     + "You'll have to guess how long you're going to need. Everyone has let themselves down "
-    + "at some time.",
+    + "at some time. If you guess wrong, scrub back with [ and press 1 to take over your first "
+    + "self. Add a wait, or drop a move with x, and press Tab to replay all the rest. Press t to "
+    + "get the old take back.",
   epilogue: "Ines counts the gems twice. Seventeen rubies are missing, and none was on the list.",
 }
 

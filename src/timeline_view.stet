@@ -5,6 +5,7 @@ import ./gallery { Gallery }
 import ./game { Game }
 import ./grid { Cell, Direction }
 import ./heist { Heist }
+import ./moves
 import ./palette
 import ./words
 
@@ -20,6 +21,14 @@ pub fn draw(edit area: Frame, game: Game, forecast: Heist) {
 
   you = forecast.now().you()
   for who in 0..gallery.loops {
+    kept = game.attempt.kept[who]
+    if who > you and not kept.is_empty() {
+      area.put(1, top + who, "Loop {who + 1}", Style { dim: true })
+      area.put(scale.column(0), top + who, "│", Style { dim: true })
+      draw_kept(edit area, scale, top + who, kept, 0, none)
+      continue
+    }
+
     if who > you {
       area.put(1, top + who, "Spare", Style { dim: true })
       dashes = "╌".repeat(scale.column(gallery.turns) - scale.column(0))
@@ -35,6 +44,10 @@ pub fn draw(edit area: Frame, game: Game, forecast: Heist) {
       is_cursor = turn == game.shown_turn()
       look = Style { ..style, reverse: is_cursor, dim: turn > game.shown_turn() }
       area.put(scale.column(turn), top + who, mark, look)
+    }
+
+    if who == you {
+      draw_kept(edit area, scale, top + who, kept, done.size, game.shown_turn())
     }
   }
 
@@ -60,6 +73,16 @@ fn draw_ruler(edit area: Frame, scale: Scale, gallery: Gallery, cursor: Size) {
   }
 
   area.put(scale.column(cursor), 0, "▼", Style { bold: true })
+}
+
+// Draws the kept moves that fit between turn `start` and midnight. They're written as in a save,
+// so that they can be told from played ones even without styles.
+fn draw_kept(edit area: Frame, scale: Scale, row: Int, kept: [Deed], start: Size, cursor: Size?) {
+  for index, deed in kept.first_items(scale.turns - start) {
+    turn = start + index + 1
+    style = Style { color: :yellow, underline: true, reverse: cursor == turn }
+    area.put(scale.column(turn), row, moves.format([:act(deed.action())]), style)
+  }
 }
 
 // Returns a mark for the start of the loop, and one for each turn until midnight.

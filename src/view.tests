@@ -1,8 +1,10 @@
 import json
 import ./attempt { Attempt }
+import ./devices { Laser }
 import ./fixtures { room }
 import ./gallery { Gallery }
 import ./game { Game }
+import ./grid { cell }
 import ./moves
 import ./museum
 import ./progress { Progress }
@@ -323,4 +325,43 @@ test "the keys for taking over do nothing while a solution is watched" {
   before = copy app
   _ = press(edit app, each("1", "2", "\t", "x", "t"))
   expect app == before
+}
+
+test "kept moves are on my row after the present and on the later rows, and not on the floor" {
+  gallery = room(["S.k"])
+  screen = screen_after(gallery, "ll h\r \rwl{home}]1")
+  expect timeline(screen, "You") == "→>.<" and timeline(screen, "Loop 3") == "w>"
+  expect screen.count("Spare") == 2
+
+  // Nor are they in the forecast, in which the key is still on its stand.
+  expect screen_after(gallery, "ll h\r \rwl{home}]1\x1b[F").contains("o─┬┐")
+}
+
+test "kept moves are drawn as far as midnight" {
+  gallery = Gallery { ..room(["S."]), turns: 4 }
+  expect timeline(screen_after(gallery, "lhlh{home}1  "), "You") == "··><"
+}
+
+test "an X is drawn over a kept move" {
+  laser = Laser { at: cell(2, 0), facing: :west, rhythm: "...*" }
+  gallery = Gallery { ..room(["S.#"]), lasers: [laser] }
+  expect timeline(screen_after(gallery, "www{home}1l"), "You") == "→wXw"
+}
+
+test "the screen says so while Tab has moves to play, and only then" {
+  (gallery, taken) = (room(["Sk"]), "w\rww{home}1")
+  expect screen_after(gallery, taken + each("", "]")).contains("Tab: 3 moves to play")
+  expect screen_after(gallery, taken + " \rx").contains("Tab: 1 move to play")
+
+  // They've been played, or passed over, or the attempt has ended.
+  expect not screen_after(gallery, taken + each("t", "\t", " \r \r", " l\rl ")).contains("Tab")
+}
+
+test "the help and the Gem Room's briefing teach taking over, and fit the smallest screen" {
+  help = unwrapped(screen_after(museum.galleries[3], "?", (80, 17)))
+  expect help.contains(
+    each("1 to 4 take over", "Tab play", "x drop", "t swap", "stand still.", "go on")
+  )
+  briefing = screen_after(museum.galleries[3], "b", (80, 17))
+  expect briefing.contains(each("take over", "Tab", "the ruby bearings.", "go on"))
 }
