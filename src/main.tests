@@ -1,6 +1,8 @@
 // These tests run the real main on a simulated machine. Time is simulated, so waiting takes no
 // time.
 import extra/tui
+import ./moves
+import ./museum
 import server/scenarios {
   HostProcess, becomes_true, main_host, read_file, run_command, start_command, write_file,
 }
@@ -200,5 +202,33 @@ test "kept moves and the other take are there the next time" with scenarios {
     second = start()
     expect screen(second).contains("under way")
     press(second, "\rt", "Loop 2 of 2   11:58:05")
+  })
+}
+
+test "the whole Clock Tower is taken over, and replayed after a restart" with scenarios {
+  on_machine(() => {
+    cleared = museum.galleries[..7].map(gallery => "\"{gallery.id}\":\{\"best\":2}").join(",")
+    solution = museum.galleries[7].solution
+    unfinished = "\"clock_tower\":\{\"moves\":\"{moves.format(solution[..solution.size - 1])}\"}"
+    write_file("progress.json", "\{\"galleries\":\{{cleared},{unfinished}}}")
+    first = start()
+    press(first, "\r\x1b[H1", "Loop 1 of 4")
+    quit(first)
+
+    second = start()
+    expect screen(second).contains("under way")
+    press(second, "\r", "Loop 1 of 4   11:55:00 (turn 0)")
+    for row in ["You     │>><^", "Loop 2  │..>", "Loop 3  │.........>", "Loop 4  │.............>"] {
+      expect screen(second).contains(row)
+    }
+
+    press(second, "t", "Loop 4 of 4   11:58:35 (turn 43)")
+    before = screen(second)
+    press(second, "t", "Loop 1 of 4   11:55:00 (turn 0)")
+    press(second, "\t", "Loop 4 of 4   11:58:35 (turn 43)")
+    expect screen(second) == before
+    press(second, "j", "history holds")
+    quit(second)
+    expect (read_file("progress.json") else "").contains(`"clock_tower":{"best":4,"moves":""}`)
   })
 }

@@ -95,3 +95,8 @@ test "Otto gets back to his round after a camera calls him to behind a shut door
   expect night.status is :midnight
   expect night.now().guards[0].errand == :on_round
 }
+
+test "the Portrait Gallery keeps its solo route" {
+  alone = heist.replay(portraits, moves.literal("^^^w.<>^>>>>>>>>>>w>^>>>w<v<<<<vvvv>>^>>>v>>v"))
+  expect alone.status == :won and alone.pasts.is_empty()
+}

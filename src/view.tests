@@ -1,7 +1,7 @@
 import json
 import ./attempt { Attempt }
 import ./devices { Laser }
-import ./fixtures { room }
+import ./fixtures { room, written_kept }
 import ./gallery { Gallery }
 import ./game { Game }
 import ./grid { cell }
@@ -364,4 +364,90 @@ test "the help and the Gem Room's briefing teach taking over, and fit the smalle
   )
   briefing = screen_after(museum.galleries[3], "b", (80, 17))
   expect briefing.contains(each("take over", "Tab", "the ruby bearings.", "go on"))
+}
+
+// Returns the program in a gallery, after these moves have been typed.
+fn playing(index: Size, written: Str) -> App {
+  var app = App(Progress())
+  app.begin(Game(Attempt(museum.galleries[index])))
+  _ = press(edit app, "\r" + keys_for(moves.literal(written)))
+  app
+}
+
+// Types the keys, and returns where that leaves the player and what's kept for each loop.
+fn place_after(edit app: App, keys: Str) -> Text {
+  _ = press(edit app, keys)
+  attempt = app.game?.attempt else panic("the gallery was left")
+  "loop {attempt.heist.pasts.size + 1}, turn {attempt.heist.turn()}, {written_kept(attempt)}"
+}
+
+fn moves_after(edit app: App, keys: Str) -> Text {
+  _ = press(edit app, keys)
+  moves.format(app.game?.attempt.moves else panic("the gallery was left"))
+}
+
+const too_early = "^^^.........vvvvvv/>>>>..>>.>>..>>"
+
+test "an earlier self is retimed, and the later loop is replayed" {
+  var app = playing(3, too_early)
+  expect press(edit app, "").contains("CAUGHT by a laser at 11:58:15 (turn 15)")
+  expect place_after(edit app, "{home}]]]]]1") == "loop 1, turn 5, .......vvvvvv/>>>>..>>.>>..>>"
+  expect app.game?.attempt.heist.now().selves == [cell(1, 0)]
+  expect place_after(edit app, "   \t") == "loop 2, turn 15, /"
+  expect app.game?.attempt.heist.status == :playing
+  won = press(edit app, "lllllll")
+  expect won.contains("history holds") and app.progress.best("gems") == 2
+  expect press(edit app, "t") == won
+}
+
+test "Tab stops short of the capture, which is still in the other take" {
+  var app = playing(3, too_early)
+  expect place_after(edit app, "{home}]]]]]1\t") == "loop 2, turn 14, />"
+  stopped = press(edit app, "")
+  expect stopped.contains("a laser would catch you at turn 15")
+  expect press(edit app, "\t") == stopped
+  expect press(edit app, "t").contains("CAUGHT by a laser at 11:58:15 (turn 15)")
+  expect place_after(edit app, "t") == "loop 2, turn 14, />"
+}
+
+test "Tab waits for a door that now opens later" {
+  var app = playing(0, ">>^^>>/" + ">".repeat(16))
+  expect place_after(edit app, "{home}1    \t") == "loop 2, turn 7, />>>>>>>>>"
+  expect press(edit app, "").contains("door A would be shut at turn 8")
+  expect place_after(edit app, "  \t") == "loop 2, turn 9, />>>>>>>>>"
+  expect press(edit app, "").contains("door A would be shut at turn 10")
+  expect place_after(edit app, " \t") == "loop 2, turn 19, /"
+  expect press(edit app, "l").contains("history holds")
+}
+
+test "Enter passes over the moves that midnight left kept, and u comes back to them" {
+  var app = playing(0, ">>^^>>/>>>")
+  expect place_after(edit app, "{home}1{" ".repeat(20)}\t") == "loop 1, turn 24, >>/>>>"
+  expect press(edit app, "").contains("Midnight strikes with 2 moves still kept for this loop")
+  expect place_after(edit app, "\r") == "loop 2, turn 0, >>/>>>"
+  expect place_after(edit app, "u") == "loop 1, turn 24, >>/>>>"
+  expect place_after(edit app, "\r\t") == "loop 2, turn 3, >>/"
+}
+
+test "waits are dropped from my own loop" {
+  var app = playing(0, ">>..^^")
+  before = copy app
+  for key in ["1", "2", "\t", "x", "t"] {
+    _ = press(edit app, key)
+    expect app == before
+  }
+
+  expect place_after(edit app, "{home}]]1") == "loop 1, turn 2, ..^^/"
+  expect place_after(edit app, "[x") == "loop 1, turn 2, ..^^/" and app.game?.cursor is none
+  expect moves_after(edit app, "xx\t") == ">>^^"
+  expect moves_after(edit app, "t") == ">>..^^"
+}
+
+test "a second takeover mends what the first one broke" {
+  var app = playing(7, ">><^^^<</..>>>>/>")
+  expect place_after(edit app, "{home}1   \t") == "loop 2, turn 3, />>>/>/"
+  expect press(edit app, "").contains("the walk at turn 4 would now pick up the key")
+  expect place_after(edit app, "{home}]1") == "loop 1, turn 1, ..>><^^^<</..>>>>/>/"
+  expect moves_after(edit app, "xx\t") == ".>><^^^<</..>>>>/>"
+  expect place_after(edit app, "t") == "loop 2, turn 3, />>>/>/"
 }
