@@ -1,4 +1,9 @@
+import ./deeds { Deed }
+import ./devices { Laser }
 import ./fixtures { room, written_kept }
+import ./gallery { Gallery }
+import ./grid { cell }
+import ./museum { galleries }
 
 fn game_after(written: Str) -> Game { Game(Attempt(room(["Sk.."]), moves.literal(written))) }
 
@@ -93,4 +98,152 @@ test "Tab, x and t while scrubbing only return to the present" {
   game.scrub(each(-1, 1))
   game.apply(each(Command.play_kept, :drop_kept, :swap_takes))
   expect game == before
+}
+
+// A small, short gallery in which a retimed move can go wrong in every way.
+const workshop = Gallery {
+  ..room(["kSx..#", "a.A$E", ".K"]),
+  turns: 7,
+  lasers: [Laser { at: cell(5, 0), facing: :west, rhythm: "....*" }],
+}
+
+// A slow model of a take, which replays all of its moves to answer any question.
+data ModelTake { made: List<Move> = [], kept: List<List<Deed>> = [[], [], [], []] }
+
+fn ModelTake.now(self) -> Heist { heist.replay(workshop, @made) }
+
+fn ModelTake.take_over(edit self, who: Size, turn: Size) {
+  before = @now()
+  mine = before.pasts.size
+  while @now().pasts.size > who or @now().turn() > turn { _ = @made.pop() }
+  while who < mine and @now().turn() < turn { @made.push(:act(:wait)) }
+  for index in who..=mine {
+    var rest = if index == mine { before.deeds + @kept[mine] } else { copy before.pasts[index] }
+    if index == who { rest.remove_range(0, @now().turn()) }
+    while rest.last() is some(:wait) { _ = rest.pop() }
+    @kept[index] = rest
+  }
+}
+
+fn ModelTake.play_kept(edit self) {
+  while @now().status is :playing | :midnight {
+    before = @now()
+    mine = before.pasts.size
+    var trial = copy self
+    if @kept[mine].first() is some(deed) {
+      if before.status is :midnight { return }
+      trial.made.push(:act(deed.action()))
+      trial.kept[mine].remove(0)
+      if trial.now().deeds[before.turn()] != deed { return }
+    } else if @kept[mine + 1..].any(deeds => not deeds.is_empty()) {
+      trial.made += moves.literal(if before.turn() == 0 { "./" } else { "/" })
+    } else {
+      return
+    }
+
+    if trial.now().status is :caught(_) | :paradox(_) { return }
+    self = trial
+  }
+}
+
+// A takeover comes with the scrubbing that leads to it, since few random keys would make one.
+type Step = play(Move) | take_over(who: u8, turn: u8) | play_kept | drop_kept | swap_takes | undo
+type Steps = List<Step> where it.size <= 40
+
+const openings = ["", "<vv/.>>", "v</.v>>", ">>/<v/w.>", "../>/./w", "v</v.>>"]
+
+test "takes and kept moves agree with a slow model" (opening: u8, steps: Steps) {
+  var game = Game(Attempt(workshop, moves.literal(openings[Int(opening) % openings.size])))
+  var model = ModelTake { made: game.attempt.moves }, other: ModelTake? = none
+  for step in steps {
+    now = model.now()
+    mine = now.pasts.size
+    match step {
+      :play(move) => {
+        game.apply(:play(move))
+        if now.allows(workshop, move) and (move is :act(_) or now.turn() > 0) {
+          model.made.push(move)
+        }
+      }
+      :take_over(number, wanted) => {
+        who = Int(number) % 4
+        game.apply(:scrub(Int(wanted) % 8 - now.turn()))
+        turn = game.shown_turn()
+        game.apply(:take_over(who))
+        game.apply(:return_to_present)
+        if now.status is not :won and (who < mine or (who == mine and turn < now.turn())) {
+          other = model
+          model.take_over(who, turn)
+        }
+      }
+      :play_kept => {
+        game.apply(:play_kept)
+        model.play_kept()
+      }
+      :drop_kept => {
+        game.apply(:drop_kept)
+        if not model.kept[mine].is_empty() { model.kept[mine].remove(0) }
+      }
+      :swap_takes => {
+        game.apply(:swap_takes)
+        if copy other is some(aside) { other = replace(edit model, aside) }
+      }
+      :undo => {
+        game.apply(:undo)
+        _ = model.made.pop()
+      }
+    }
+
+    if model.now().status is :won { (model, other) = (ModelTake { made: model.made }, none) }
+    expect as_model(game.attempt) == model and game.other.map(aside => as_model(aside)) == other
+  }
+}
+
+fn as_model(attempt: Attempt) -> ModelTake { ModelTake { made: attempt.moves, kept: attempt.kept } }
+
+// Takes over a loop and presses Tab, with no change in between.
+fn check_repeats(before: Attempt, number: u8, wanted: u8) {
+  var game = Game(before)
+  game.scrub(Int(wanted) % (before.gallery.turns + 1) - before.heist.turn())
+  mine = before.heist.pasts.size
+  (taken, turn) = (Int(number) % (mine + 1), game.shown_turn())
+  if before.heist.status is :won or (taken == mine and turn >= before.heist.turn()) { return }
+
+  game.take_over(taken)
+  expect game.other == before and game.attempt.heist.pasts == before.heist.pasts[..taken]
+  expect taken == mine or game.attempt.heist.deeds == before.heist.pasts[taken][..turn]
+  game.play_kept()
+  expect game.attempt.heist.status is not :caught(_) | :paradox(_)
+
+  // Only the last thing that I did can have failed, and then it's still kept.
+  (after, left) = (game.attempt.heist, game.attempt.kept[mine])
+  expect game.attempt.kept.sum(deeds => deeds.size) == left.size <= 1
+  expect left.is_empty() or before.heist.status is :caught(_) | :paradox(_)
+
+  var repeated = after.pasts + [after.deeds]
+  repeated.grow_to(mine + 1, [])
+  repeated[mine] += left
+  for who, deeds in before.heist.pasts + [before.heist.deeds] {
+    expect until_midnight(before.gallery, repeated[who]) == until_midnight(before.gallery, deeds)
+  }
+}
+
+fn until_midnight(gallery: Gallery, deeds: [Deed]) -> List<Deed> {
+  deeds + List.filled(gallery.turns - deeds.size, Deed.wait)
+}
+
+test "with no change, Tab repeats every loop's deeds" (made: List<Move>, number: u8, turn: u8) {
+  check_repeats(Attempt(workshop, made), number, turn)
+}
+
+test "with no change, Tab repeats a detour from any gallery's solution" (
+  index: u8,
+  followed: u8,
+  strayed: List<Move>,
+  number: u8,
+  turn: u8,
+) {
+  gallery = galleries[Int(index) % galleries.size]
+  start = gallery.solution.first_items(Int(followed) * 7 % gallery.solution.size)
+  check_repeats(Attempt(gallery, start + strayed), number, turn)
 }
