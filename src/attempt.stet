@@ -127,9 +127,19 @@ pub fn Attempt.take_over(edit self, who: Who, turn: Size) {
 // out, or midnight came, or the attempt ended.
 pub fn Attempt.play_kept(edit self) -> Stop? {
   claim identical(@gallery, old @gallery)
+  claim is_played_on(old self, self)
 
   var now = copy @heist, made = copy @moves, kept = copy @kept, stop: Stop? = none
   while playback.next_move(now, kept) is some(move) {
+    invariant truth.outcome(@gallery, made) == now and truth.are_allowed(@gallery, made)
+    invariant adds_moves(@moves, made)
+    invariant if made.last() is some(:loop_back) and now.status is :playing | :midnight {
+      now.deeds.size == 0
+    }
+
+    invariant if made.is_empty() { now.deeds.size == 0 }
+    invariant if now.status is :paradox(_) | :caught(_) { made == @moves and kept == @kept }
+
     you = now.pasts.size
     var next = copy now
     if not next.play(@gallery, move) { panic("moves are kept only for the gallery's loops") }
@@ -144,6 +154,22 @@ pub fn Attempt.play_kept(edit self) -> Stop? {
   @set_moves(made)
   @kept = kept
   stop
+}
+
+// `after` is `before` with more moves made, and none of them has ended in a capture or a paradox.
+// Either of those ends an attempt, so only the last move could have.
+pub spec fn is_played_on(before: Attempt, after: Attempt) -> Bool {
+  adds_moves(before.moves, after.moves)
+    and if after.heist.status is :paradox(_) | :caught(_) {
+      after.moves == before.moves and after.kept == before.kept
+    }
+}
+
+// Each new move is one that a player could make, who can't loop back before a loop's first turn.
+spec fn adds_moves(before: [Move], after: [Move]) -> Bool {
+  before.is_prefix_of(after) and every index in before.size..after.size {
+    after[index] is :act(_) or (index > 0 and after[index - 1] is :act(_))
+  }
 }
 
 // Drops this loop's next kept move, if it has one.

@@ -150,6 +150,10 @@ fn Game.can_take_over(self, who: Who) -> Bool {
 }
 
 pub fn Game.play_kept(edit self) {
+  claim identical(@attempt.gallery, old @attempt.gallery) and @cursor is none
+  claim attempt.is_played_on(old @attempt, @attempt)
+  claim old @cursor is none or identical(@attempt, old @attempt)
+
   if @cursor is not none { return @return_to_present() }
   var played = copy @attempt
   stop = played.play_kept()
