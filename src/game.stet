@@ -54,6 +54,14 @@ pub fn Game.shown_turn(self) -> Size { @cursor else @attempt.heist.turn() }
 pub fn Game.apply(edit self, command: Command) {
   claim identical(@attempt.gallery, old @attempt.gallery)
   claim if command is :scrub(_) | :return_to_present { identical(@attempt, old @attempt) }
+  claim if command is :play(_) | :undo | :rewind {
+    @attempt.kept == old @attempt.kept or @attempt.heist.status is :won
+  }
+
+  // The other take stays as it was set aside, until the next takeover, a swap or a win.
+  claim if command is not :take_over(_) | :swap_takes {
+    identical(@other, old @other) or @attempt.heist.status is :won
+  }
 
   match command {
     :play(move) => @play(move)
@@ -137,6 +145,19 @@ pub fn Game.rewind(edit self) {
 
 // Takes over the loop of `who` at the turn on the screen, and sets the attempt aside.
 pub fn Game.take_over(edit self, who: Who) {
+  spec before = old @attempt
+  spec mine = before.heist.pasts.size
+  spec is_past = old @cursor is some(turn) and turn < before.heist.deeds.size
+  claim identical(@attempt.gallery, before.gallery)
+  claim if before.heist.status is :won or who > mine or (who == mine and not is_past) {
+    identical(self, old self)
+  } else if who == mine {
+    identical(@other, some(before)) and attempt.is_rewound(before, old @cursor else 0, @attempt)
+  } else {
+    // No earlier self won, so nor does taking one over, but that's only tested.
+    identical(@other, some(before)) or @attempt.heist.status is :won
+  }
+
   if not @can_take_over(who) { return }
   var taken = copy @attempt
   taken.take_over(who, @shown_turn())
@@ -167,6 +188,15 @@ pub fn Game.drop_kept(edit self) {
 }
 
 pub fn Game.swap_takes(edit self) {
+  claim identical(@attempt.gallery, old @attempt.gallery) and @cursor is none
+  claim if old @cursor is none and old @other is some(aside) {
+    @attempt.moves == aside.moves
+      and (aside.heist.status is :won
+        or (identical(@attempt, aside) and identical(@other, some(old @attempt))))
+  } else {
+    identical(@attempt, old @attempt) and identical(@other, old @other)
+  }
+
   if @cursor is not none { return @return_to_present() }
   if @other is some(other) { self = Game(other, @attempt) }
 }
