@@ -1,5 +1,6 @@
-// Plays the largest gallery in the built program, PROGRAM, on a terminal of its own, and checks
-// that the win is saved.
+// Plays the largest gallery in the built program, PROGRAM, on a terminal of its own. Before the
+// last step it takes over the first loop and has Tab replay all four. Then it checks that the win
+// is saved.
 import exec
 import io
 import net
@@ -45,7 +46,10 @@ fn main() {
   terminal = Exec.stream(child, :input) else panic("it has no terminal")
   var screen = tui.Pane.new(80, 24, 0)
   wait_for(terminal, edit screen, "break in")
-  terminal.add("\r\r{clock_tower.join("\r")}".bytes)
+  keys = clock_tower.join("\r")
+  terminal.add("\r\r{keys.first_bytes(keys.size - 1)}\x1b[H1".bytes)
+  wait_for(terminal, edit screen, "Tab: 117 moves to play")
+  terminal.add("\t{keys.last_bytes(1)}".bytes)
   wait_for(terminal, edit screen, "You're out with the Midnight Bell")
   terminal.add("\r".bytes)
   wait_for(terminal, edit screen, "THE END")
