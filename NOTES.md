@@ -56,6 +56,8 @@ Tab:
   a paradox or get you caught, and gives the first of those reasons that applies, with its turn.
   The move stays kept. A step to the exit is refused if a paradox would follow before midnight.
 - It stops at midnight if this loop still has kept moves. It does nothing once the attempt has ended.
+- Until then the screen counts the moves kept for this loop and the later ones, even while Tab is
+  held up by an obstacle or by midnight.
 
 The museum:
 - A gallery may be beaten with no earlier self. The Portrait Gallery can be, by whistling Otto onto

@@ -21,11 +21,19 @@ play, in `$XDG_STATE_HOME/timeloop` or else `~/.local/state/timeloop`, unless yo
 | `u` or Backspace | Undo a move |
 | `[` `]`, `{` `}`, Home, End | Scrub through the past, and the future in which you stand still |
 | `r` | Rewind to the cursor, or to the start of the loop, or from there to the loop before |
+| `1` to `4` | Take over that loop at the turn on the screen, and keep the rest of it and the later loops |
+| Tab | Play the kept moves, until one wouldn't go as it did |
+| `x` | Drop this loop's next kept move |
+| `t` | Swap with the take that the last takeover set aside |
 | `v` | Watch a solution |
 | `?`, `b`, Esc, `q` | Help, the briefing, the lobby, quit |
 
 To clear the first gallery, press Enter twice, type `llkkll` to reach the switch, press Enter to
 loop back, and walk right to the exit.
+
+To retime an earlier self, scrub to the turn and press its number. Add moves, or drop some with `x`,
+and press Tab to replay the rest. Kept moves are underlined on the timelines, as `^ > v <` for a
+step, `.` for a wait and `w` for a whistle.
 
 ## What's proved
 These hold for any gallery and any moves. They're about calls that return, so they don't rule out a
@@ -57,9 +65,21 @@ Going back:
   asked for. If that turn was part of the last move's wait for midnight, it drops just that move.
 - Moving the cursor changes nothing in the attempt.
 
+Taking over:
+- Tab never gets anyone caught or causes a paradox. It only adds moves that you could have made, and
+  leaves the heist just as making them by hand would.
+- A takeover sets aside the attempt exactly as it stood, and that stays until the next takeover, a
+  swap or a win. `t` in the present swaps the two takes, and changes neither unless the one that
+  comes in has won. That taking over an earlier self is never itself a win is only tested.
+- Taking over your own loop goes back as a rewind does. Its number does nothing without a cursor in
+  the past, nor does a later loop's, nor any after a win.
+- A move, an undo or a rewind leaves the kept moves alone, unless it wins. A won attempt has no kept
+  moves and no other take.
+
 Progress:
-- When an attempt's moves change, they're in what's waiting to be saved, or its win is. Resuming
-  from a record of those moves gives the same moves.
+- When an attempt's moves, its kept moves or its other take change, they're all in what's waiting to
+  be saved, or its win is. Resuming from a record of them gives the same moves and the same kept
+  moves, in both takes.
 - A win that's shown for your attempt is in the progress. No win there is ever lost or made worse,
   and each new one waits to be saved until a save of it has succeeded.
 - The text that's made for a save holds every win that the game or the file has, the attempts that
@@ -74,9 +94,12 @@ Progress:
   blocked, or picks up what's there.
 - Which way a guard goes on an errand, which of several alarms they choose, how they search, and
   that they ever get back to their round. Also when a guard on their round dozes.
-- Which moves are allowed when, and that each key leads to its move, undo or rewind. Watching a
-  solution leaves your attempt alone.
-- The drawing of the screen, and the words in which a paradox is told.
+- Which moves are allowed when, and that each key leads to its command. Watching a solution leaves
+  your attempt alone.
+- Where taking over an earlier self puts you, which moves are kept, and which one `x` drops. That
+  Tab plays those very deeds and stops no sooner than it must, so that with no change it repeats
+  every loop. These are compared with a slow model.
+- The drawing of the screen, and the words in which a paradox is told, or Tab says why it stopped.
 - Writing the save file and loading it again, through crashes, signals, a full disk and several
   copies of the game at once. A win is saved before it's shown, but a kill can lose the last quarter
   of a second's other moves.
@@ -87,7 +110,7 @@ Progress:
 | museum, story | The galleries, their solutions and their text |
 | gallery, plan, rounds, devices, grid | What a gallery is made of |
 | world, deeds, guards, security, turns | The rules of one turn |
-| moves, heist, attempt | Loops, replay and rewinding |
+| moves, heist, attempt, playback | Loops, replay, rewinding, taking over and Tab |
 | truth, truth/ | The terms that the claims use, and in truth/promises what they add up to |
 | app, game, demo, progress, saves | The program's state, and saving it |
 | view, the other views, board, palette, words | The screen and the keys |
