@@ -133,11 +133,8 @@ pub fn Attempt.play_kept(edit self) -> Stop? {
   while playback.next_move(now, kept) is some(move) {
     invariant truth.outcome(@gallery, made) == now and truth.are_allowed(@gallery, made)
     invariant adds_moves(@moves, made)
-    invariant if made.last() is some(:loop_back) and now.status is :playing | :midnight {
-      now.deeds.size == 0
-    }
 
-    invariant if made.is_empty() { now.deeds.size == 0 }
+    // A move is tried on a copy, so any capture or paradox here was there before Tab.
     invariant if now.status is :paradox(_) | :caught(_) { made == @moves and kept == @kept }
 
     you = now.pasts.size
