@@ -1,7 +1,10 @@
 # Notes
 
 ## Open questions
-None.
+- Should Enter take over a solution whose last move is on the screen? It was asked for "at whichever
+  move", but that heist has already won, and a win discards the other take, so my attempt would be
+  lost against rule 8. Watching alone would also clear the gallery. So Enter does nothing there, and
+  the watching goes on. One step back, it works.
 
 ## Rules that must always hold
 1. The same moves always play out the same way.
@@ -17,6 +20,9 @@ None.
 8. Taking over loses nothing: `t` brings back the attempt exactly as it stood, even after I quit.
 9. Taking over and then pressing Tab, with no change, repeats every loop's deeds, short of closing
    waits and a move that failed.
+10. When I take over a solution, the heist is exactly the one that was on the screen, as if I'd made
+    those moves by hand.
+11. Taking over a solution never plays or shows me a move that comes later in it.
 
 ## Other rules
 A turn:
@@ -49,6 +55,13 @@ Taking over:
 - Each takeover sets aside the attempt as it stood, with its kept moves, in place of any set aside
   before. A win discards the kept moves and the other take, and undoing it doesn't bring them back.
 
+Taking over a solution:
+- Enter ends the watching, playing or paused, and makes no move itself, even just before a loop back.
+- It's a takeover like any other, even if your attempt has no moves, has failed, is being scrubbed
+  or has the very same moves. You land in the present, with no kept moves.
+- Enter does nothing before the solution's first move, after its last, or if your attempt has won.
+  The row of keys shows it all the same. A gallery that was cleared earlier doesn't stop it.
+
 Tab:
 - It plays this loop's kept moves, and loops back for as long as a later loop has any. In a loop
   that has none it waits one turn and loops back, as you'd have to by hand.
@@ -76,7 +89,8 @@ The museum:
   guard in headphones hears only that. A later alarm of either kind replaces an earlier one.
 
 Progress:
-- A gallery opens when the one before it is cleared. Watching a solution clears nothing.
+- A gallery opens when the one before it is cleared. Watching a solution clears nothing, but a win
+  that you go on to after taking one over counts like any other.
 - Each gallery keeps its fewest loops and its unfinished attempt, with its kept moves and its other
   take. If two copies of the game play the same gallery, the later save's are the ones that stay.
 - An attempt is under way, and opens without its briefing, even if kept moves or another take are
