@@ -28,6 +28,7 @@ pub type Command =
   | rewind
   | return_to_present
   | take_over(Who)
+  | take_over_solution(watched: List<Move>)
   | play_kept
   | drop_kept
   | swap_takes
@@ -59,7 +60,7 @@ pub fn Game.apply(edit self, command: Command) {
   }
 
   // The other take stays as it was set aside, until the next takeover, a swap or a win.
-  claim if command is not :take_over(_) | :swap_takes {
+  claim if command is not :take_over(_) | :take_over_solution(_) | :swap_takes {
     identical(@other, old @other) or @attempt.heist.status is :won
   }
 
@@ -70,6 +71,7 @@ pub fn Game.apply(edit self, command: Command) {
     :rewind => @rewind()
     :return_to_present => @return_to_present()
     :take_over(who) => @take_over(who)
+    :take_over_solution(watched) => @take_over_solution(watched)
     :play_kept => @play_kept()
     :drop_kept => @drop_kept()
     :swap_takes => @swap_takes()
@@ -168,6 +170,20 @@ fn Game.can_take_over(self, who: Who) -> Bool {
   heist = @attempt.heist
   heist.status is not :won
     and (who < heist.pasts.size or (who == heist.pasts.size and @shown_turn() < heist.turn()))
+}
+
+// Starts an attempt from the solution's moves that have been watched, and sets this one aside.
+pub fn Game.take_over_solution(edit self, watched: [Move]) {
+  taken = Attempt(@attempt.gallery, watched)
+  if @can_take_over_solution(taken) { self = Game(taken, @attempt) }
+}
+
+// A solution that has reached its win is refused, since a win would discard the attempt that's set
+// aside.
+pub fn Game.can_take_over_solution(self, watched: Attempt) -> Bool {
+  @attempt.heist.status is not :won
+    and not watched.moves.is_empty()
+    and watched.heist.status is not :won
 }
 
 pub fn Game.play_kept(edit self) {

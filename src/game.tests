@@ -100,12 +100,34 @@ test "Tab, x and t while scrubbing only return to the present" {
   expect game == before
 }
 
+test "a solution's moves become mine, and my attempt is set aside with its kept moves" {
+  var game = game_after(">>>")
+  game.scrub(-2)
+  game.take_over(0)
+  mine = copy game.attempt
+  game.scrub(each(-1, 0, 1))
+  watched = each(">", "..w/", "./>")
+  game.take_over_solution(moves.literal(watched))
+  expect game == Game(game_after(watched).attempt, mine)
+}
+
+test "a solution isn't taken over before its first move, at its win, or after mine" {
+  (mine, watched) = each((".", ""), (".", ">>"), ("", ">>"), (">>", ">"))
+  var game = Game(Attempt(room(["S$E"]), moves.literal(mine)))
+  before = copy game
+  game.take_over_solution(moves.literal(watched))
+  expect game == before
+}
+
 // A small, short gallery in which a retimed move can go wrong in every way.
 const workshop = Gallery {
   ..room(["kSx..#", "a.A$E", ".K"]),
   turns: 7,
   lasers: [Laser { at: cell(5, 0), facing: :west, rhythm: "....*" }],
+  solution: moves.literal("v</v.>>>"),
 }
+
+expect heist.replay(workshop, workshop.solution).status is :won
 
 // A slow model of a take, which replays all of its moves to answer any question.
 data ModelTake { made: List<Move> = [], kept: List<List<Deed>> = [[], [], [], []] }
@@ -147,7 +169,15 @@ fn ModelTake.play_kept(edit self) {
 }
 
 // A takeover comes with the scrubbing that leads to it, since few random keys would make one.
-type Step = play(Move) | take_over(who: u8, turn: u8) | play_kept | drop_kept | swap_takes | undo
+type Step =
+  | play(Move)
+  | take_over(who: u8, turn: u8)
+  | take_over_solution(count: u8)
+  | play_kept
+  | drop_kept
+  | swap_takes
+  | undo
+
 type Steps = List<Step> where it.size <= 40
 
 const openings = ["", "<vv/.>>", "v</.v>>", ">>/<v/w.>", "../>/./w", "v</v.>>"]
@@ -174,6 +204,13 @@ test "takes and kept moves agree with a slow model" (opening: u8, steps: Steps) 
         if now.status is not :won and (who < mine or (who == mine and turn < now.turn())) {
           other = model
           model.take_over(who, turn)
+        }
+      }
+      :take_over_solution(wanted) => {
+        count = Int(wanted) % (workshop.solution.size + 1)
+        game.apply(:take_over_solution(workshop.solution[..count]))
+        if now.status is not :won and 0 < count < workshop.solution.size {
+          other = replace(edit model, ModelTake { made: workshop.solution[..count] })
         }
       }
       :play_kept => {
