@@ -87,6 +87,15 @@ pub fn App.change_game(edit self, command: Command) {
   }
 }
 
+// Ends the watching, and carries on from the move that's on the screen, if the game allows that.
+pub fn App.take_over_solution(edit self, now: Duration) {
+  watched = @demo?.seen(now) else return
+  if @game is some(game) and game.can_take_over_solution(watched) {
+    @change_game(:take_over_solution(watched.moves))
+    @demo = none
+  }
+}
+
 fn record(edit whole: Progress, edit unsaved: Progress, game: Game) {
   claim progress.accounts_for(whole, game) and progress.keeps_wins(old whole, whole)
   claim progress.accounts_for(unsaved, game) and progress.keeps_wins(old unsaved, unsaved)

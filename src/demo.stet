@@ -4,7 +4,12 @@ import ./gallery { Gallery }
 import ./game { Game }
 import ./moves { Move }
 
-pub type Demo { pub readonly game: Game, pub readonly is_paused: Bool = false }
+pub type Demo {
+  pub readonly game: Game,
+  pub readonly is_paused: Bool = false,
+  // When it last played a move by itself, by the screen's clock.
+  pub readonly played_at: Duration? = none,
+}
 
 pub fn Demo.new(gallery: Gallery) -> Demo { Demo { game: Game(Attempt(gallery)) } }
 
@@ -12,8 +17,23 @@ pub fn Demo.next_move(self) -> Move? {
   @game.attempt.gallery.solution.get(@game.attempt.moves.size)
 }
 
-pub fn Demo.advance(edit self) {
+fn Demo.advance(edit self) {
   if @next_move() is some(move) { @game.play(move) }
+}
+
+// Plays the next move, whose time has come.
+pub fn Demo.play_on(edit self, now: Duration) {
+  @advance()
+  @played_at = now
+}
+
+// Returns the solution as far as the player has seen it. If a move falls due while a key is
+// waiting, they're handled at the same instant, the move first, with nothing drawn in between. So
+// that move is left out.
+pub fn Demo.seen(self, now: Duration) -> Attempt {
+  var watched = copy @game.attempt
+  if @played_at == now { watched.undo() }
+  watched
 }
 
 pub fn Demo.toggle_pause(edit self) { @is_paused = not @is_paused }

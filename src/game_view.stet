@@ -92,24 +92,28 @@ pub fn play(edit app: App, game: Game, rows: Size) {
   if ui.is_pressed(:escape) { app.change_game(:return_to_present) }
 }
 
-// Shows the solution, and returns whether the player wants to go on watching it.
-pub fn watch(edit demo: Demo, rows: Size) -> Bool {
+pub type Choice = watch_on | take_over | go_back
+
+// Shows the solution, and returns what the player wants to do next.
+pub fn watch(edit demo: Demo, rows: Size) -> Choice {
   game = copy demo.game
   draw(game, game.forecast(), words.commentary(game.attempt.heist, demo.next_move()), rows)
   key_row([
     ("Space", if demo.is_paused { "play" } else { "pause" }),
     ("← →", "step"),
+    ("Enter", "take over"),
     ("Esc", "back to your attempt"),
   ])
 
   // There's a longer pause before a loop ends, to show where that self is left.
   delay = if demo.next_move() is some(:loop_back) { 1500ms } else { 300ms }
   is_running = not demo.is_paused and demo.next_move() is not none
-  if is_running and ui.after("move {game.attempt.moves.size}", delay) { demo.advance() }
+  if is_running and ui.after("move {game.attempt.moves.size}", delay) { demo.play_on(ui.elapsed()) }
   if ui.is_pressed(:char(' ')) { demo.toggle_pause() }
   if ui.is_pressed(:right) or ui.is_pressed(:char(']')) { demo.step(is_forward: true) }
   if ui.is_pressed(:left) or ui.is_pressed(:char('[')) { demo.step(is_forward: false) }
-  not (ui.is_pressed(:escape) or ui.is_pressed(:char('v')))
+  if ui.is_pressed(:enter) { return :take_over }
+  if ui.is_pressed(:escape) or ui.is_pressed(:char('v')) { :go_back } else { :watch_on }
 }
 
 fn draw(game: Game, forecast: Heist, message: Message, rows: Size) {

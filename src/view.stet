@@ -15,7 +15,11 @@ pub fn show(edit app: App) {
     if columns < min_columns or rows < min_rows {
       ui.text("Please make the terminal at least {min_columns} by {min_rows}, or press q to quit.")
     } else if edit app.demo is some(demo) {
-      if not game_view.watch(edit demo, rows) { app.demo = none }
+      match game_view.watch(edit demo, rows) {
+        :watch_on => {}
+        :take_over => app.take_over_solution(ui.elapsed())
+        :go_back => app.demo = none
+      }
     } else if copy app.game is some(game) {
       game_view.play(edit app, game, rows)
       if app.page is some(page) { page_view.show(edit app, game.attempt.gallery, page) }

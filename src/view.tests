@@ -451,3 +451,69 @@ test "a second takeover mends what the first one broke" {
   expect moves_after(edit app, "xx\t") == ".>><^^^<</..>>>>/>"
   expect place_after(edit app, "t") == "loop 2, turn 3, />>>/>/"
 }
+
+// Returns the keys that show this many of the solution's moves, and leave it paused.
+fn watch_keys(count: Size) -> Text { "v" + "]".repeat(count) }
+
+test "the keys under a solution include Enter, and fit the smallest screen" {
+  (keys, space) = each(("v", "pause"), ("v]", "play"))
+  expect unwrapped(screen_after(museum.galleries[7], keys, (80, 17)))
+    .ends_with("Space {space} ← → step Enter take over Esc back to your attempt")
+}
+
+test "I take over a solution, and go on to a win that counts" {
+  var app = playing(0, ">>..^^")
+  expect place_after(edit app, watch_keys(7) + "\r") == "loop 2, turn 0, /"
+  expect moves_after(edit app, "") == ">>^^>>/" and app.progress.best("cloakroom") is none
+  before = copy app
+  _ = press(edit app, "\t")
+  expect app == before
+  expect press(edit app, "l".repeat(17)).contains("history holds")
+  expect press(edit app, "\x1b").contains("★ 2 loops")
+}
+
+test "a solution that's taken over in its pause before looping back goes no further" {
+  var app = playing(0, ">>..^^"), session = ui.Session.new((80, 24))
+  session.send_keys("v")
+  _ = render(edit session, edit app)
+  for _ in 0..6 {
+    session.advance(300ms)
+    _ = render(edit session, edit app)
+  }
+
+  expect render(edit session, edit app).contains("stay here until midnight, and loop back")
+
+  // With the last two, the loop back has fallen due, but hasn't been drawn.
+  session.advance(each(1us, 1499ms, 1500ms, 5s))
+  session.send_keys("\r")
+  taken = render(edit session, edit app)
+  session.advance(1h)
+  expect render(edit session, edit app) == taken
+  expect place_after(edit app, "") == "loop 1, turn 6, /"
+  for (key, expected) in [("", ">>^^>>"), ("u", ">>^^>"), ("t", ">>..^^"), ("t", ">>^^>")] {
+    expect moves_after(edit app, key) == expected
+  }
+}
+
+test "Enter does nothing before a solution's first move, or after its last" {
+  var app = playing(0, ">>..^^")
+  before = copy app
+  _ = press(edit app, each("v", watch_keys(2) + "[[", watch_keys(24)))
+  watching = copy app
+  _ = press(edit app, "\r")
+  expect app == watching and app.demo is not none
+  for key in ["\x1b", "t"] {
+    _ = press(edit app, key)
+    expect app == before
+  }
+}
+
+test "Enter doesn't take over a solution once my own attempt has won" {
+  var app = playing(0, ">>^^>>/" + ">".repeat(17))
+  won = press(edit app, "")
+  _ = press(edit app, watch_keys(3))
+  watching = copy app
+  _ = press(edit app, "\r")
+  expect app == watching and app.demo is not none
+  expect press(edit app, "\x1b") == won and won.contains("history holds")
+}
