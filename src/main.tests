@@ -232,3 +232,27 @@ test "the whole Clock Tower is taken over, and replayed after a restart" with sc
     expect (read_file("progress.json") else "").contains(`"clock_tower":{"best":4,"moves":""}`)
   })
 }
+
+test "a solution that I've taken over is there the next time, and so is my attempt" with scenarios {
+  on_machine(() => {
+    cleared = museum.galleries[..3].map(gallery => "\"{gallery.id}\":\{\"best\":2}").join(",")
+    caught = `"gems":{"moves":"^^^.........vvvvvv/>>>>..>>.>>..>>"}`
+    write_file("progress.json", "\{\"galleries\":\{{cleared},{caught}}}")
+    first = start()
+    press(first, "\r\x1b[H]]]]]1", "Loop 1 of 2   11:57:25 (turn 5)")
+    mine = screen(first)
+    press(first, "v" + "]".repeat(26) + "\r", "Loop 2 of 2   11:57:20 (turn 4)")
+    quit(first)
+    expect (read_file("progress.json") else "").contains(
+      `"gems":{"moves":"^^^............vvvvvv/>>>>","other":{"moves":"^^^..","kept":`
+    )
+
+    second = start()
+    press(second, "\r", "Loop 2 of 2   11:57:20 (turn 4)")
+    press(second, "t", "Loop 1 of 2   11:57:25 (turn 5)")
+    expect screen(second) == mine
+    for row in ["You     │↑↑AAA.......vvvvvv\n", "Loop 2  │>>>>..>>.>>..>>\n"] {
+      expect mine.contains(row)
+    }
+  })
+}

@@ -517,3 +517,43 @@ test "Enter doesn't take over a solution once my own attempt has won" {
   expect app == watching and app.demo is not none
   expect press(edit app, "\x1b") == won and won.contains("history holds")
 }
+
+test "an earlier self of a solution that I've taken over can be taken over in turn" {
+  var app = playing(7, "")
+  expect place_after(edit app, watch_keys(80) + "[[[\r") == "loop 4, turn 0, ///"
+  expect moves_after(edit app, "2") == ">><^^^<</"
+  expect place_after(edit app, "\t") == "loop 3, turn 40, ///"
+}
+
+test "taking over a solution ends the watching, even if both takes already have its moves" {
+  var app = playing(0, "w")
+  for _ in 0..3 {
+    expect moves_after(edit app, watch_keys(2) + "\r") == ">>" and app.demo is none
+  }
+
+  expect moves_after(edit app, "t") == ">>"
+}
+
+test "a solution that's taken over looks as if I'd typed it, and t brings back any attempt" (
+  index: u8,
+  watched: u8,
+  mine: List<moves.Move>,
+) {
+  gallery = museum.galleries[Int(index) % museum.galleries.size]
+  count = 1 + Int(watched) * 7 % (gallery.solution.size - 1)
+  var app = App(Progress())
+  app.begin(Game(Attempt(gallery, mine)))
+  app.page = none
+
+  // This leaves most attempts with kept moves, another take and a cursor.
+  _ = press(edit app, "[[1]")
+  before = copy app.game?.attempt else panic("the gallery was left")
+  if before.heist.status is :won { return }
+
+  by_hand = screen_after(gallery, keys_for(gallery.solution[..count]))
+  expect press(edit app, watch_keys(count) + "\r") == by_hand
+  expect press(edit app, "\t") == by_hand
+  expect app.unsaved.resume(gallery) == app.game and not app.progress.has_win()
+  _ = press(edit app, "t")
+  expect app.game?.attempt == before
+}

@@ -1,6 +1,6 @@
 // Plays the largest gallery in the built program, PROGRAM, on a terminal of its own. Before the
-// last step it takes over the first loop and has Tab replay all four. Then it checks that the win
-// is saved.
+// last step it takes over the first loop and has Tab replay all four. It undoes that win, takes
+// over the solution a step from its end, and wins again. Then it checks that the win is saved.
 import exec
 import io
 import net
@@ -50,6 +50,12 @@ fn main() {
   terminal.add("\r\r{keys.first_bytes(keys.size - 1)}\x1b[H1".bytes)
   wait_for(terminal, edit screen, "Tab: 117 moves to play")
   terminal.add("\t{keys.last_bytes(1)}".bytes)
+  wait_for(terminal, edit screen, "You're out with the Midnight Bell")
+  terminal.add("uv{"]".repeat(keys.size)}".bytes)
+  wait_for(terminal, edit screen, "That's one way to do it")
+  terminal.add("[\r".bytes)
+  wait_for(terminal, edit screen, "Enter loop")
+  terminal.add(keys.last_bytes(1).bytes)
   wait_for(terminal, edit screen, "You're out with the Midnight Bell")
   terminal.add("\r".bytes)
   wait_for(terminal, edit screen, "THE END")
