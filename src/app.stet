@@ -1,4 +1,5 @@
 // The state of the whole program, and the ways from one screen to another.
+import ./attempt { Attempt }
 import ./demo { Demo }
 import ./game { Command, Game }
 import ./museum { galleries }
@@ -89,11 +90,36 @@ pub fn App.change_game(edit self, command: Command) {
 
 // Ends the watching, and carries on from the move that's on the screen, if the game allows that.
 pub fn App.take_over_solution(edit self, now: Duration) {
+  claim if old @game is some(before)
+      and old @demo is some(demo)
+      and identical(demo.game.attempt.gallery, before.attempt.gallery) {
+    seen = demo.seen(now)
+    if seen.moves.is_empty() or seen.heist.status is :won or before.attempt.heist.status is :won {
+      identical(self, old self)
+    } else {
+      @demo is none
+        and @game is some(after)
+        and carries_on(before, seen, after)
+        and (after.attempt == before.attempt and after.other == before.other
+          or progress.accounts_for(@unsaved, after))
+    }
+  }
+
   watched = @demo?.seen(now) else return
   if @game is some(game) and game.can_take_over_solution(watched) {
     @change_game(:take_over_solution(watched.moves))
     @demo = none
   }
+}
+
+// `after` is at the very heist that was seen, with no later move made or kept, and has the attempt
+// from `before` as its other take.
+pub spec fn carries_on(before: Game, seen: Attempt, after: Game) -> Bool {
+  after.attempt.moves == seen.moves
+    and after.attempt.heist == seen.heist
+    and after.cursor is none
+    and identical(after.other, some(before.attempt))
+    and every deeds in after.attempt.kept { deeds.is_empty() }
 }
 
 fn record(edit whole: Progress, edit unsaved: Progress, game: Game) {

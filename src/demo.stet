@@ -31,6 +31,14 @@ pub fn Demo.play_on(edit self, now: Duration) {
 // waiting, they're handled at the same instant, the move first, with nothing drawn in between. So
 // that move is left out.
 pub fn Demo.seen(self, now: Duration) -> Attempt {
+  spec played = @game.attempt
+  claim identical(result.gallery, played.gallery)
+  claim if @played_at == now {
+    result.moves == played.moves[..max(played.moves.size - 1, 0)]
+  } else {
+    identical(result, played)
+  }
+
   var watched = copy @game.attempt
   if @played_at == now { watched.undo() }
   watched

@@ -174,6 +174,10 @@ fn Game.can_take_over(self, who: Who) -> Bool {
 
 // Starts an attempt from the solution's moves that have been watched, and sets this one aside.
 pub fn Game.take_over_solution(edit self, watched: [Move]) {
+  // Whatever was watched, the attempt isn't lost, and watching alone wins nothing.
+  claim identical(self, old self)
+    or (identical(@other, some(old @attempt)) and @attempt.heist.status is not :won)
+
   taken = Attempt(@attempt.gallery, watched)
   if @can_take_over_solution(taken) { self = Game(taken, @attempt) }
 }
