@@ -25,7 +25,7 @@ play, in `$XDG_STATE_HOME/timeloop` or else `~/.local/state/timeloop`, unless yo
 | Tab | Play the kept moves, until one wouldn't go as it did |
 | `x` | Drop this loop's next kept move |
 | `t` | Swap with the take that the last takeover set aside |
-| `v` | Watch a solution |
+| `v` | Watch a solution, which Enter takes over |
 | `?`, `b`, Esc, `q` | Help, the briefing, the lobby, quit |
 
 To clear the first gallery, press Enter twice, type `llkkll` to reach the switch, press Enter to
@@ -34,6 +34,11 @@ loop back, and walk right to the exit.
 To retime an earlier self, scrub to the turn and press its number. Add moves, or drop some with `x`,
 and press Tab to replay the rest. Kept moves are underlined on the timelines, as `^ > v <` for a
 step, `.` for a wait and `w` for a whistle.
+
+If you want only the start of a solution, press Enter while you watch it, playing or paused. Its
+moves so far become your own, with none kept, and `t` brings back your old attempt. Enter does
+nothing before the solution's first move or after its last, or if your own attempt has already won.
+Space pauses, `←` and `→` step, and Esc or `v` goes back to your attempt as you left it.
 
 ## What's proved
 These hold for any gallery and any moves. They're about calls that return, so they don't rule out a
@@ -73,6 +78,10 @@ Taking over:
   comes in has won. That taking over an earlier self is never itself a win is only tested.
 - Taking over your own loop goes back as a rewind does. Its number does nothing without a cursor in
   the past, nor does a later loop's, nor any after a win.
+- Taking over this gallery's solution ends the watching, and gives just the moves that it has played
+  and their heist, with none kept. A move that fell due at that very instant is left out. It's never
+  itself a win, and always sets your attempt aside. It's refused only with no moves to take, at the
+  solution's win or after yours, and then changes nothing.
 - A move, an undo or a rewind leaves the kept moves alone, unless it wins. A won attempt has no kept
   moves and no other take.
 
@@ -96,6 +105,8 @@ Progress:
   that they ever get back to their round. Also when a guard on their round dozes.
 - Which moves are allowed when, and that each key leads to its command. Watching a solution leaves
   your attempt alone.
+- That watching plays the solution's moves in order, and that those which Enter takes over are just
+  the ones that had been drawn.
 - Where taking over an earlier self puts you, which moves are kept, and which one `x` drops. That
   Tab plays those very deeds and stops no sooner than it must, so that with no change it repeats
   every loop. These are compared with a slow model.
