@@ -73,27 +73,31 @@ Going back:
 Taking over:
 - Tab never gets anyone caught or causes a paradox. It only adds moves that you could have made, and
   leaves the heist just as making them by hand would.
-- A takeover sets aside the attempt exactly as it stood, and that stays until the next takeover, a
-  swap or a win. `t` in the present swaps the two takes, and changes neither unless the one that
-  comes in has won. That taking over an earlier self is never itself a win is only tested.
-- Taking over your own loop goes back as a rewind does. Its number does nothing without a cursor in
-  the past, nor does a later loop's, nor any after a win.
-- Taking over this gallery's solution ends the watching, and gives just the moves that it has played
-  and their heist, with none kept. A move that fell due at that very instant is left out. It's never
-  itself a win, and always sets your attempt aside. It's refused only with no moves to take, at the
-  solution's win or after yours, and then changes nothing.
+- A takeover sets your attempt aside exactly as it stood, as the other take. The next takeover
+  replaces that take, and a win discards it. For an earlier self, this assumes that the takeover
+  isn't itself a win, which is only tested.
+- Unless you're scrubbing, `t` swaps the two takes. It changes neither, unless the one that comes in
+  has already won.
+- Taking over your own loop goes back as a rewind does, and needs a cursor in the past. You can't
+  take over a loop that you haven't reached, or any loop after a win.
+- Taking over a solution ends the watching and sets your attempt aside. You get the heist as far as
+  the solution has played it, with no kept moves, and never a win. If the solution moves at the very
+  instant that you press Enter, that move is left out.
+- You can take over a solution except before its first move, once it has won, or once you have. Then
+  nothing changes.
 - A move, an undo or a rewind leaves the kept moves alone, unless it wins. A won attempt has no kept
   moves and no other take.
 
-Progress:
-- When an attempt's moves, its kept moves or its other take change, they're all in what's waiting to
-  be saved, or its win is. Resuming from a record of them gives the same moves and the same kept
-  moves, in both takes.
-- A win that's shown for your attempt is in the progress. No win there is ever lost or made worse,
-  and each new one waits to be saved until a save of it has succeeded.
-- The text that's made for a save holds every win that the game or the file has, the attempts that
-  you've changed, and the file's other attempts.
-- When you quit, or the terminal fails, what's waiting is saved or the program exits with an error.
+Progress (reading and writing the save file itself is only tested):
+- Your win is recorded when it's shown. While the game runs, no win is forgotten or made worse, and
+  a new one stays queued for saving until a save succeeds.
+- Each change to an unfinished attempt is queued for saving, with its kept moves and its other take.
+  Resuming from that record gives back both takes as they were. That the change stays queued until
+  it's saved is only tested.
+- Merging your progress with a save keeps every win from both, the attempts that you've changed, and
+  the save's other attempts.
+- When you quit, or the terminal fails, the game saves what's queued or exits with an error. After
+  that error, whatever wasn't saved is lost, even a win.
 
 ## What's only tested
 - Each gallery's solution wins, and no gallery can be beaten alone in silence. The galleries' rounds
@@ -111,9 +115,10 @@ Progress:
   Tab plays those very deeds and stops no sooner than it must, so that with no change it repeats
   every loop. These are compared with a slow model.
 - The drawing of the screen, and the words in which a paradox is told, or Tab says why it stopped.
-- Writing the save file and loading it again, through crashes, signals, a full disk and several
-  copies of the game at once. A win is saved before it's shown, but a kill can lose the last quarter
-  of a second's other moves.
+- That each save merges with what the file holds and writes the result, and that the game opens
+  where you left it. This is tried with crashes, signals, a full disk and several copies of the game
+  at once. Unless saving fails, a win is saved before it's shown, but a kill can lose the last
+  quarter of a second's other moves.
 
 ## The code
 | In src/ | What's there |
