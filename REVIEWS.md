@@ -46,3 +46,54 @@ I saw each of these. Most are deliberate, but each could cost a player something
    edit package.stet. Linking the whole folder works, and so does giving a link to `--save`.
 6. **Should Enter say why it does nothing after a solution's last move?** The screen reads "Now it's
    your turn" above "Enter take over". Nothing is lost. This is the open question in NOTES.md.
+
+## 2027-01-06, at 85ab596
+I played the built program on a terminal, and looked where the review above didn't. The code hasn't
+changed since, so its bug and its questions still stand.
+
+- **Guards:** I searched random play in every gallery with a throwaway model, for guards who pace or
+  go the wrong way, and tried such cases in the game. I also set whistles against cameras.
+- **Tab:** 160 attempts that branch from the solutions, each taken over at a random loop and turn.
+  Tab repeated every one.
+- **The terminal:** other terminals' codes for keys, a paste, bad UTF-8, keys typed behind the help,
+  Ctrl-Z, no color, pipes, and resizing six screens down to 1 by 1 and back.
+- **Saves:** one that's cut short, doubled, from a newer version or another program's JSON. Each was
+  refused and left alone. Also odd values of `XDG_STATE_HOME`, and a copy stopped while it saves.
+
+I found two small bugs. Neither loses progress.
+
+### Bug: a guard sets off for a door that another guard opens only in passing
+- **Input:** In the Egyptian Wing, play `...^^..<<<<..>v.`. At turn 16 Rudi, on his way to a camera's
+  alarm, is crossing switch A, and nothing else holds door A open. Nell is two steps from that door,
+  and as near to the alarm as she can get. Wait two more turns.
+- **Right answer:** Nell stays on her cell. NOTES.md says that a guard "doesn't set off for a door
+  that's open only because a guard on an errand is crossing its switch, unless that door is one step
+  away".
+- **What it did:** At turn 17 she stepped south, toward the door, which shut. At turn 18 she walked
+  back.
+
+### Bug: Backspace doesn't undo on a terminal that sends it as Ctrl-H
+- **Input:** Use a terminal whose Backspace sends byte 8, with `stty erase ^H`. In the Cloakroom,
+  with the moves `>>`, press Backspace.
+- **Right answer:** The moves are `>`. README.md says that `u` or Backspace undoes a move.
+- **What it did:** Nothing. Backspace works where it sends byte 127, as most terminals do.
+
+### For the owner to decide
+I saw each of these. They're numbered on from those above.
+
+7. **Should the game tell me to press Enter when that gets me caught?** In the Egyptian Wing, after
+   `vv<<>>^^^^<<>>>>>`, it says "Press Enter to stay here until midnight, and loop back". Enter gives
+   "CAUGHT by Rudi" at turn 21. Only the timeline's X warns of it, though a coming paradox is told
+   in words.
+8. **Should the screen offer "rewind to here" where `r` goes elsewhere?** After that capture, `[`
+   shows turn 20 and "Press r to rewind to here", but `r` goes to turn 17, as README.md allows. The
+   row of keys offers it in the forecast too, where `r` only returns to the present.
+9. **Should a whistle's message name a guard in headphones?** In the Egyptian Wing,
+   `vv<<>>^^^^>>>/.^^>>>>>>vv>>>>^>>.<w` gives "A whistle! Rudi and Nell will come to look". Rudi is
+   15 steps away, and the briefing says that no whistle shifts him. He's coming, but for a camera.
+10. **Should one stopped copy freeze another?** I stopped one copy by a signal in the instant that it
+    was saving. Another with the same save took one move, and then answered no key, even `q` or
+    Ctrl-C, with nothing on the screen to say why. It caught up, and lost nothing, when I let the
+    first go on 15 seconds later.
+11. **Should `x` drop kept moves once the attempt has ended?** After a capture Tab does nothing, but
+    three presses of `x` took my 15 kept moves down to 12, and `u` doesn't restore kept moves.
