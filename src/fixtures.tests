@@ -32,3 +32,8 @@ pub fn written_kept(attempt: Attempt) -> Text {
     .map(deeds => moves.format(deeds.map(deed => moves.Move.act(deed.action()))))
     .join("/")
 }
+
+pub fn keys_for(solution: [moves.Move]) -> Text {
+  written = moves.format(solution)
+  written.replace("<", "h").replace("v", "j").replace("^", "k").replace(">", "l").replace("/", "\r")
+}

@@ -1,6 +1,7 @@
 // These tests run the real main on a simulated machine. Time is simulated, so waiting takes no
 // time.
 import extra/tui
+import ./fixtures { keys_for }
 import ./moves
 import ./museum
 import server/scenarios {
@@ -9,8 +10,8 @@ import server/scenarios {
 
 const win_cloakroom = "\r\rllkkll\r" + "l".repeat(17)
 
-fn on_machine(scene: fn()) {
-  scenarios.run(main, autostart: false, settings: ["HOME=/home/ada"], scene: scene)
+fn on_machine(settings: [Text] = [], scene: fn()) {
+  scenarios.run(main, autostart: false, settings: ["HOME=/home/ada"] + settings, scene: scene)
 }
 
 fn screen(game: HostProcess) -> Text {
@@ -254,5 +255,26 @@ test "a solution that I've taken over is there the next time, and so is my attem
     for row in ["You     │↑↑AAA.......vvvvvv\n", "Loop 2  │>>>>..>>.>>..>>\n"] {
       expect mine.contains(row)
     }
+  })
+}
+
+// Removes a file, or a folder with all that's in it.
+fn remove(path: Str) {
+  main_host().edit_disk(disk => {
+    expect disk.files.has(path) or disk.is_folder(path)
+    disk.files.retain((name, _) => not "{name}/".starts_with("{path}/"))
+    disk.folders.retain((name, _) => not "{name}/".starts_with("{path}/"))
+  })
+}
+
+test "both wins are saved if the usual folder is removed between them" with scenarios {
+  on_machine(() => {
+    game = start("")
+    press(game, win_cloakroom + "\r\r\r", "Steal the minute hand")
+    remove("/home/ada/.local/state/timeloop")
+    press(game, keys_for(museum.galleries[1].solution), "history holds")
+    expect not screen(game).contains("Not saved")
+    quit(game)
+    expect screen(start("")).count("★ 2 loops") == 2
   })
 }

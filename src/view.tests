@@ -1,7 +1,7 @@
 import json
 import ./attempt { Attempt }
 import ./devices { Laser }
-import ./fixtures { room, written_kept }
+import ./fixtures { keys_for, room, written_kept }
 import ./gallery { Gallery }
 import ./game { Game }
 import ./grid { cell }
@@ -26,11 +26,6 @@ fn screen_after(gallery: Gallery, keys: Str, size: (Int, Int) = (80, 24)) -> Tex
   app.begin(Game(Attempt(gallery)))
   app.page = none
   press(edit app, keys, size)
-}
-
-fn keys_for(solution: [moves.Move]) -> Text {
-  written = moves.format(solution)
-  written.replace("<", "h").replace("v", "j").replace("^", "k").replace(">", "l").replace("/", "\r")
 }
 
 test "the floor plan fills the terminal" {
