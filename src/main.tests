@@ -278,3 +278,43 @@ test "both wins are saved if the usual folder is removed between them" with scen
     expect screen(start("")).count("★ 2 loops") == 2
   })
 }
+
+test "however much of the usual path is removed, the next save puts it back" with scenarios {
+  (setting, names) = each(
+    ("XDG_STATE_HOME=", "home/ada/.local/state/timeloop/progress.json"),
+    ("XDG_STATE_HOME=/var/ada", "var/ada/timeloop/progress.json"),
+  )
+  path = names.split('/').list()
+  removed = "/" + path[..each(1..path.size + 1)].join("/")
+  on_machine([setting], () => {
+    game = start("")
+    press(game, win_cloakroom + "\r\r\r", "Steal the minute hand")
+    for turn in 1..=2 {
+      remove(removed)
+      press(game, " ", "(turn {turn})")
+      expect becomes_true(2s, () => (read_file("/{names}") else "").contains(`"best":2`))
+      expect not screen(game).contains("Not saved")
+    }
+
+    // The last save is the one on the way out.
+    remove(removed)
+    game.type_text(" ")
+    quit(game)
+    expect read_file("/{names}")
+      == `{"galleries":{"cloakroom":{"best":2,"moves":""},"portraits":{"moves":"..."}}}`
+  })
+}
+
+test "a folder that --save names is never made, even if it's the usual one" with scenarios {
+  folder = each("saves", "/home/ada/.local/state/timeloop")
+  was_there = each(true, false)
+  on_machine(() => {
+    if was_there { write_file("{folder}/progress.json", `{"galleries":{}}`) }
+    game = start("--save {folder}/progress.json")
+    if was_there { remove(folder) }
+    press(game, win_cloakroom, "Not saved")
+    game.type_text("\x03")
+    expect game.wait_for_exit(2s) == 1
+    main_host().edit_disk(disk => { expect not disk.is_folder(folder) })
+  })
+}
