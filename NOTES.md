@@ -97,6 +97,7 @@ Progress:
   all that it has.
 - If the save file is removed or replaced while the game runs, the next save puts back every win
   that the game knows of. To start afresh, quit first.
+- A save makes the usual folder again if it's gone. A folder that `--save` names is never made.
 - Saved moves that win, as they might once a gallery has been changed, clear it when it's entered,
   or for the other take, when it's swapped in. Moves kept for a loop that it no longer has are dropped.
 - A save file that can't be read stops the game from starting, and is left alone. A save that fails

@@ -7,7 +7,7 @@ import screen_io { ScreenIo }
 import terminal
 import extra/term_ui as ui
 import ./app { App }
-import ./saves
+import ./saves { SaveFile }
 import ./view
 
 // Rob a museum alongside your earlier selves.
@@ -24,10 +24,10 @@ const save_interval = 250ms
 
 // Nothing writes to a file but a save, and nothing counts as saved until a save of it has
 // succeeded.
-claim never uses files except [files.read, saves.usual_path, saves.save]
+claim never uses files except [files.read, saves.locate, saves.save]
 claim never uses App.mark_saved except [save_changes]
 
-fn save_changes(path: Path, edit app: App) {
+fn save_changes(file: SaveFile, edit app: App) {
   claim before App.mark_saved(marked) {
     last saves.save(_, known, changes) returned _
       and identical(known, marked.progress)
@@ -37,22 +37,22 @@ fn save_changes(path: Path, edit app: App) {
   claim if succeeds { app.unsaved.is_empty() } else { identical(app, old app) }
 
   if app.unsaved.is_empty() { return }
-  saves.save(path, app.progress, app.unsaved)
+  saves.save(file, app.progress, app.unsaved)
   app.mark_saved()
 }
 
 // A win is saved at once, before it's drawn, and other moves a moment later. After a failure the
 // game goes on with a warning, and the save is tried again.
-fn autosave(path: Path, edit app: App) {
+fn autosave(file: SaveFile, edit app: App) {
   if app.unsaved.is_empty() { return }
   is_urgent = app.unsaved.has_win() and app.save_warning is none
   if is_urgent or ui.every("save", save_interval) {
-    save_changes(path, edit app) catch e { app.save_warning = "Not saved: {e}" }
+    save_changes(file, edit app) catch e { app.save_warning = "Not saved: {e}" }
   }
 }
 
 // Takes over the terminal, runs the view until it ends, and then puts the terminal back.
-fn run_on_screen(path: Path, edit app: App) -> ui.Ending {
+fn run_on_screen(file: SaveFile, edit app: App) -> ui.Ending {
   // No screen starts the program's state afresh, which would drop what's waiting to be saved.
   claim never uses App.new
 
@@ -61,7 +61,7 @@ fn run_on_screen(path: Path, edit app: App) -> ui.Ending {
   (ending, received) = terminal.full_screen(time_to_stop, screen => with ScreenIo = screen.io() {
     ui.run(edit app, options, (edit draft, edit provider) => with ui.View = edit provider {
       view.show(edit draft)
-      autosave(path, edit draft)
+      autosave(file, edit draft)
     })
   })
 
@@ -71,10 +71,10 @@ fn run_on_screen(path: Path, edit app: App) -> ui.Ending {
 }
 
 // Returns whether all of the progress is saved, and says so if it isn't.
-fn save_before_exit(path: Path, edit app: App) -> Bool {
+fn save_before_exit(file: SaveFile, edit app: App) -> Bool {
   claim result == app.unsaved.is_empty()
 
-  save_changes(path, edit app) catch e {
+  save_changes(file, edit app) catch e {
     _ = io.report(1, "timeloop: can't save your progress: {e}")
     return false
   }
@@ -89,22 +89,22 @@ fn main() -> u8 {
   claim if save_before_exit returned false { result == 1 }
 
   options = cli.read<Options>("timeloop") catch e { return cli.report(e) }
-  path = (options.save?.path() else saves.usual_path()) catch e {
+  file = saves.locate(options.save?.path()) catch e {
     return io.report(1, "timeloop: there's nowhere to keep progress: {e}")
   }
 
-  progress = saves.load(path) catch e {
-    return io.report(1, "timeloop: can't read the progress in {path.display()}: {e}")
+  progress = saves.load(file.path) catch e {
+    return io.report(1, "timeloop: can't read the progress in {file.path.display()}: {e}")
   }
 
   var app = App(progress)
-  ending = run_on_screen(path, edit app) catch e {
+  ending = run_on_screen(file, edit app) catch e {
     // The terminal may have failed only as it was being put back, after a game.
-    _ = save_before_exit(path, edit app)
+    _ = save_before_exit(file, edit app)
     return io.report(1, "timeloop: can't use the terminal: {e}")
   }
 
-  if not save_before_exit(path, edit app) { return 1 }
+  if not save_before_exit(file, edit app) { return 1 }
   match ending {
     :quit => 0
     :interrupted => 130  // as a shell reports Ctrl-C

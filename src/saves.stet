@@ -4,13 +4,20 @@ import json
 import settings
 import ./progress { Progress }
 
-// Returns where progress is kept if the player doesn't choose, and makes its folder.
-pub fn usual_path() -> Path {
+pub type SaveFile {
+  pub readonly path: Path,
+  // The folder that it's in, if that's the game's own. One that the player chose is never made.
+  own_folder: Path? = none,
+}
+
+// Returns the file that the player chose, or else the usual one, whose folder it makes.
+pub fn locate(chosen: Path?) -> SaveFile {
+  if chosen is some(path) { return SaveFile { path } }
   folder = settings.path("XDG_STATE_HOME/timeloop")
     else settings.path("HOME/.local/state/timeloop")
     else fail settings.invalid("HOME", "it isn't set, so choose a file with --save")
   io.make_folders(folder)
-  "{folder}/progress.json"
+  SaveFile { path: "{folder}/progress.json", own_folder: folder }
 }
 
 pub fn load(path: Path) -> Progress {
@@ -20,14 +27,16 @@ pub fn load(path: Path) -> Progress {
 
 // Adds the changes to whatever the file holds now, since another copy of the game may share it.
 // `known` is all the progress that this copy has, and makes up for whatever the file has lost.
-pub fn save(path: Path, known: Progress, changes: Progress) {
+pub fn save(file: SaveFile, known: Progress, changes: Progress) {
   claim if succeeds {
-    any io.update(target, _, _, _) returned _ { identical(target, path) }
+    any io.update(target, _, _, _) returned _ { identical(target, file.path) }
   }
 
   claim before merged(_, older, newer) { identical(older, known) and identical(newer, changes) }
 
-  io.update(path, contents => merged(contents, known, changes))
+  // The folder may have been removed along with the file.
+  if file.own_folder is some(folder) and not io.exists(file.path) { io.make_folders(folder) }
+  io.update(file.path, contents => merged(contents, known, changes))
 }
 
 // Returns what the file should hold in place of `contents`.

@@ -13,13 +13,14 @@ fn after_win(index: Size) -> Progress {
   changes
 }
 
+const save_file = SaveFile { path: "progress.json" }
 const first_win = after_win(0)
 const second_win = after_win(1)
 
 test "whatever fails during a save, a gallery that was cleared stays cleared" {
-  save("progress.json", first_win, first_win)
+  save(save_file, first_win, first_win)
   is_saved = simulate(() => sim.with_crashes(() => {
-    save("progress.json", second_win, second_win) catch _ { return false }
+    save(save_file, second_win, second_win) catch _ { return false }
     true
   }))
 
@@ -32,7 +33,7 @@ test "whatever fails during a save, a gallery that was cleared stays cleared" {
 
 test "a file that's damaged while the game runs isn't written over" {
   Fs.files["progress.json"] = copy "shopping list".bytes
-  expect save("progress.json", first_win, first_win) fails json.Error { .. }
+  expect save(save_file, first_win, first_win) fails json.Error { .. }
   expect Fs.files["progress.json"] == "shopping list"
 }
 
@@ -42,7 +43,7 @@ test "copies of the game that save at the same moment keep one another's wins" {
   simulate(only: [], () => {
     _ = tasks.map(
       [first_win, second_win, half_played],
-      changes => save("progress.json", changes, changes),
+      changes => save(save_file, changes, changes),
     )
   })
 
@@ -51,13 +52,13 @@ test "copies of the game that save at the same moment keep one another's wins" {
 }
 
 test "a save that finds no file writes the earlier wins too" {
-  save("progress.json", first_win, Progress())
+  save(save_file, first_win, Progress())
   expect load("progress.json") == first_win
 }
 
 test "a save leaves alone another copy's later attempt at a gallery that it hasn't changed" {
   Fs.files["progress.json"] = copy `{"galleries":{"cloakroom":{"moves":">>"}}}`.bytes
-  save("progress.json", first_win, second_win)
+  save(save_file, first_win, second_win)
   expect Fs.files["progress.json"]
     == `{"galleries":{"cloakroom":{"best":2,"moves":">>"},"portraits":{"best":2,"moves":""}}}`
 }

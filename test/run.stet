@@ -1,6 +1,7 @@
 // Plays the largest gallery in the built program, PROGRAM, on a terminal of its own. Before the
 // last step it takes over the first loop and has Tab replay all four. It undoes that win, takes
-// over the solution a step from its end, and wins again. Then it checks that the win is saved.
+// over the solution a step from its end, removes the save's folder, and wins again. Then it checks
+// that every win is saved.
 import exec
 import io
 import net
@@ -55,6 +56,7 @@ fn main() {
   wait_for(terminal, edit screen, "That's one way to do it")
   terminal.add("[\r".bytes)
   wait_for(terminal, edit screen, "Enter loop")
+  io.rename("timeloop", "removed")  // Unlike a removal, this can't meet a save halfway.
   terminal.add(keys.last_bytes(1).bytes)
   wait_for(terminal, edit screen, "You're out with the Midnight Bell")
   terminal.add("\r".bytes)
@@ -64,7 +66,9 @@ fn main() {
   // Read to the end, since it can't end while the terminal's buffer is full.
   while tasks.limit_waits(10s, () => terminal.next()) is not none {}
   if not exec.wait_for_end(child) is :exited(0) { panic("it didn't end cleanly") }
-  if not io.read_text("timeloop/progress.json").contains(`"clock_tower":{"best":4`) {
+  saved = io.read_text("timeloop/progress.json")
+  if not saved.contains(`"clock_tower":{"best":4`)
+      or saved.count(`"best":2`) != earlier_galleries.size {
     panic("it wasn't saved")
   }
 }
