@@ -318,3 +318,15 @@ test "a folder that --save names is never made, even if it's the usual one" with
     main_host().edit_disk(disk => { expect not disk.is_folder(folder) })
   })
 }
+
+const question = "Press q again to quit, and lose what isn't saved."
+
+test "q asks before it loses a win, so that I can make the missing folder" with scenarios {
+  on_machine(() => {
+    game = start("--save saves/progress.json")
+    press(game, win_cloakroom + "q", question)
+    write_file("saves/readme", "")
+    quit(game)
+    expect screen(start("--save saves/progress.json")).contains("★ 2 loops")
+  })
+}
