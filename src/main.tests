@@ -330,3 +330,46 @@ test "q asks before it loses a win, so that I can make the missing folder" with 
     expect screen(start("--save saves/progress.json")).contains("★ 2 loops")
   })
 }
+
+// Returns a game with moves that can't be saved, once for each screen and each reason.
+fn each_stuck_game() -> (HostProcess, Str) {
+  game = start()
+  reason = each("no space", "permission denied", "JSON")
+  match reason {
+    "no space" => main_host().edit_disk(disk => disk.free_bytes = 0)
+    "permission denied" => main_host().edit_disk(disk => disk.denied = ["progress.json"])
+    else => write_file("progress.json", "shopping list")
+  }
+
+  (keys, columns, shown) = each(
+    ("\r\rll", 80, "(turn 2)"),
+    ("\r\rll[", 80, "back to now"),
+    ("\r\rll\x1b", 80, "break in"),
+    ("\r\rll?", 80, "undo a move"),
+    ("\r\rllb", 80, "You have 2 loops"),
+    ("\r\rllv]", 80, "back to your attempt"),
+    (win_cloakroom + "\r", 80, "go on"),
+    ("\r\rll", 79, "(turn 2)"),
+  )
+  press(game, keys, shown)
+  game.resize(columns, 24)
+  (game, reason)
+}
+
+test "on every screen, and whatever stops a save, one q loses nothing" with scenarios {
+  on_machine(() => {
+    (game, reason) = each_stuck_game()
+    game.type_text("q")
+    expect game.wait_for_exit(1s) is none
+    expect screen(game).contains(question) and screen(game).contains(reason)
+
+    if read_file("progress.json") is some(contents) {
+      expect contents == "shopping list"
+      remove("progress.json")
+    }
+
+    main_host().edit_disk(disk => { (disk.free_bytes, disk.denied) = (1 << 20, []) })
+    quit(game)
+    expect (read_file("progress.json") else "").contains("cloakroom")
+  })
+}
