@@ -23,6 +23,8 @@
 10. When I take over a solution, the heist is exactly the one that was on the screen, as if I'd made
     those moves by hand.
 11. Taking over a solution never plays or shows me a move that comes later in it.
+12. A single `q` never loses my progress.
+13. The game touches none of my files but its save and its own folder.
 
 ## Other rules
 A turn:
@@ -102,3 +104,6 @@ Progress:
   or for the other take, when it's swapped in. Moves kept for a loop that it no longer has are dropped.
 - A save file that can't be read stops the game from starting, and is left alone. A save that fails
   is shown and tried again.
+- Saving is still tried while `q`'s question is open. If it works, the question says so, and waits
+  for its key all the same. A solution that's playing goes on behind it.
+- Ctrl-C is the only key that gets past the question. Even Ctrl-Z only withdraws it.

@@ -12,7 +12,10 @@ pub type App {
   pub readonly progress: Progress,
   // The records that have changed since the last save.
   pub readonly unsaved: Progress = Progress(),
-  pub save_warning: Text? = none,
+  // Why the last save failed, if it did.
+  pub save_error: Text? = none,
+  // The player has been asked whether to quit without saving, and hasn't answered.
+  pub is_confirming_quit: Bool = false,
   // The gallery that's selected in the lobby, or is being played.
   pub readonly selected: Size,
   // This is none in the lobby.
@@ -131,4 +134,4 @@ fn record(edit whole: Progress, edit unsaved: Progress, game: Game) {
   unsaved.remember(game)
 }
 
-pub fn App.mark_saved(edit self) { (@unsaved, @save_warning) = (Progress(), none) }
+pub fn App.mark_saved(edit self) { (@unsaved, @save_error) = (Progress(), none) }

@@ -27,6 +27,9 @@ const save_interval = 250ms
 claim never uses files except [files.read, saves.locate, saves.save]
 claim never uses App.mark_saved except [save_changes]
 
+// No screen can quit without trying to save.
+claim never uses ui.quit except [quit_or_ask]
+
 fn save_changes(file: SaveFile, edit app: App) {
   claim before App.mark_saved(marked) {
     last saves.save(_, known, changes) returned _
@@ -41,14 +44,32 @@ fn save_changes(file: SaveFile, edit app: App) {
   app.mark_saved()
 }
 
+fn save_or_warn(file: SaveFile, edit app: App) {
+  save_changes(file, edit app) catch e { app.save_error = "{e}" }
+}
+
 // A win is saved at once, before it's drawn, and other moves a moment later. After a failure the
 // game goes on with a warning, and the save is tried again.
 fn autosave(file: SaveFile, edit app: App) {
   if app.unsaved.is_empty() { return }
-  is_urgent = app.unsaved.has_win() and app.save_warning is none
-  if is_urgent or ui.every("save", save_interval) {
-    save_changes(file, edit app) catch e { app.save_warning = "Not saved: {e}" }
+  is_urgent = app.unsaved.has_win() and app.save_error is none
+  if is_urgent or ui.every("save", save_interval) { save_or_warn(file, edit app) }
+}
+
+// Handles a q. One that answers the question leaves the last try at saving to main.
+fn quit_or_ask(file: SaveFile, edit app: App) {
+  // A first q quits exactly when nothing is left unsaved, and otherwise asks, with a reason.
+  claim if old app.is_confirming_quit or app.unsaved.is_empty() {
+    ui.quit called
+  } else {
+    ui.quit never called and app.is_confirming_quit and app.save_error is not none
   }
+
+  claim old app.is_confirming_quit or save_changes called
+
+  if app.is_confirming_quit { return ui.quit() }
+  save_or_warn(file, edit app)
+  if app.unsaved.is_empty() { ui.quit() } else { app.is_confirming_quit = true }
 }
 
 // Takes over the terminal, runs the view until it ends, and then puts the terminal back.
@@ -60,7 +81,7 @@ fn run_on_screen(file: SaveFile, edit app: App) -> ui.Ending {
   options = ui.Options { uses_alt: false, uses_mouse: false }
   (ending, received) = terminal.full_screen(time_to_stop, screen => with ScreenIo = screen.io() {
     ui.run(edit app, options, (edit draft, edit provider) => with ui.View = edit provider {
-      view.show(edit draft)
+      if view.show(edit draft) { quit_or_ask(file, edit draft) }
       autosave(file, edit draft)
     })
   })

@@ -102,7 +102,7 @@ test "a save that fails is shown, and tried again" with scenarios {
       expect becomes_true(2s, () => not screen(game).contains("Not saved"))
       expect (read_file("progress.json") else "").contains(`"best":2`)
     } else {
-      game.type_text("q")
+      game.type_text("qq")
       expect game.wait_for_exit(2s) == 1
     }
   })
@@ -334,20 +334,20 @@ test "q asks before it loses a win, so that I can make the missing folder" with 
 // Returns a game with moves that can't be saved, once for each screen and each reason.
 fn each_stuck_game() -> (HostProcess, Str) {
   game = start()
-  reason = each("no space", "permission denied", "JSON")
+  reason = each("the disk is full", "access is denied", "JSON")
   match reason {
-    "no space" => main_host().edit_disk(disk => disk.free_bytes = 0)
-    "permission denied" => main_host().edit_disk(disk => disk.denied = ["progress.json"])
+    "the disk is full" => main_host().edit_disk(disk => disk.free_bytes = 0)
+    "access is denied" => main_host().edit_disk(disk => disk.denied = ["progress.json"])
     else => write_file("progress.json", "shopping list")
   }
 
   (keys, columns, shown) = each(
     ("\r\rll", 80, "(turn 2)"),
-    ("\r\rll[", 80, "back to now"),
-    ("\r\rll\x1b", 80, "break in"),
+    ("\r\rll[", 80, "This was 1 turn ago"),
+    ("\r\rll\x1b", 80, "under way"),
     ("\r\rll?", 80, "undo a move"),
     ("\r\rllb", 80, "You have 2 loops"),
-    ("\r\rllv]", 80, "back to your attempt"),
+    ("\r\rllv]", 80, "Space play"),
     (win_cloakroom + "\r", 80, "go on"),
     ("\r\rll", 79, "(turn 2)"),
   )
@@ -371,5 +371,67 @@ test "on every screen, and whatever stops a save, one q loses nothing" with scen
     main_host().edit_disk(disk => { (disk.free_bytes, disk.denied) = (1 << 20, []) })
     quit(game)
     expect (read_file("progress.json") else "").contains("cloakroom")
+  })
+}
+
+test "another key withdraws the question, and a second q in a row quits" with scenarios {
+  on_machine(() => {
+    game = start("--save saves/progress.json")
+    press(game, "\r\rllq", question)
+    game.type_text(" ")
+    expect game.wait_for_exit(1s) is none
+    expect screen(game).contains("(turn 2)") and not screen(game).contains(question)
+    press(game, "q", question)
+    game.type_text("q")
+    expect game.wait_for_exit(2s) == 1 and screen(game).contains("can't save your progress")
+  })
+}
+
+test "Ctrl-C, a signal and a closed terminal never ask, and don't wait for an answer"
+    with scenarios {
+  on_machine(() => {
+    game = start("--save saves/progress.json")
+    press(game, "\r\rll" + each("", "q", "q ", "q q"), "Not saved")
+    code = each(1, 128 + 15)
+    if code != 1 {
+      game.signal(:term)
+    } else if each(true, false) {
+      game.type_text("\x03")
+    } else {
+      game.close_input()
+    }
+
+    expect game.wait_for_exit(1s) == code and screen(game).contains("can't save your progress")
+  })
+}
+
+test "each q tries to save, without waiting for the next regular save" with scenarios {
+  on_machine(() => {
+    game = start("--save saves/progress.json")
+    (keys, shown) = each(("", "Not saved"), ("q", question))
+    game.type_text(win_cloakroom + keys)
+    _ = game.wait_for_exit(save_interval / 5)
+    expect screen(game).contains(shown)
+    write_file("saves/readme", "")
+    game.type_text("q")
+    expect game.wait_for_exit(save_interval / 5) == 0
+    expect read_file("saves/progress.json") == `{"galleries":{"cloakroom":{"best":2,"moves":""}}}`
+  })
+}
+
+test "q doesn't ask if nothing is waiting to be saved" with scenarios {
+  on_machine(() => quit(start("--save saves/progress.json")))
+}
+
+test "if a save works while the question is open, it says so, and still takes a key"
+    with scenarios {
+  on_machine(() => {
+    game = start("--save saves/progress.json")
+    press(game, "\r\rllq", question)
+    write_file("saves/readme", "")
+    press(game, "", "Your progress is saved now.")
+    game.type_text(" ")
+    quit(game)
+    expect read_file("saves/progress.json") == `{"galleries":{"cloakroom":{"moves":">>"}}}`
   })
 }

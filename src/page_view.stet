@@ -42,6 +42,5 @@ pub fn show(edit app: App, gallery: Gallery, page: Page) {
     }
 
     if ui.is_pressed(:escape) { app.page = none }
-    if ui.is_pressed(:char('q')) { ui.quit() }
   })
 }

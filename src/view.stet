@@ -5,12 +5,14 @@ import ./game_view
 import ./lobby_view
 import ./page_view
 import ./palette
+import ./quit_view
 
 // The floor plan needs this much room at its smallest.
 const min_columns = 80
 const min_rows = 17
 
-pub fn show(edit app: App) {
+// Returns whether the player has asked to quit.
+pub fn show(edit app: App) -> Bool {
   ui.with_size((columns, rows) => {
     if columns < min_columns or rows < min_rows {
       ui.text("Please make the terminal at least {min_columns} by {min_rows}, or press q to quit.")
@@ -28,9 +30,12 @@ pub fn show(edit app: App) {
     }
   })
 
-  if app.save_warning is some(warning) {
-    ui.overlay(:bottom_right, () => ui.label(" {warning} ", style: palette.of_tone(:failure)))
+  if app.save_error is some(error) {
+    ui.overlay(
+      :bottom_right,
+      () => ui.label(" Not saved: {error} ", style: palette.of_tone(:failure)),
+    )
   }
 
-  if ui.is_pressed(:char('q')) { ui.quit() }
+  quit_view.show(edit app)
 }

@@ -18,7 +18,7 @@ fn press(edit app: App, keys: Str, size: (Int, Int) = (80, 24)) -> Text {
 }
 
 fn render(edit session: ui.Session, edit app: App) -> Text {
-  session.render((edit provider) => with ui.View = edit provider { show(edit app) }).text()
+  session.render((edit provider) => with ui.View = edit provider { _ = show(edit app) }).text()
 }
 
 fn screen_after(gallery: Gallery, keys: Str, size: (Int, Int) = (80, 24)) -> Text {
@@ -551,4 +551,31 @@ test "a solution that's taken over looks as if I'd typed it, and t brings back a
   expect app.unsaved.resume(gallery) == app.game and not app.progress.has_win()
   _ = press(edit app, "t")
   expect app.game?.attempt == before
+}
+
+test "the question before quitting fits the smallest screen, however long the path is" {
+  var app = playing(0, ">>")
+  path = each("folder/", "a long name ", "美術館/").repeat(each(1, 8, 500)) + "progress.json"
+  (app.save_error, app.is_confirming_quit) = ("\"{path}\": no such file or folder", true)
+  screen = press(edit app, "", (80, 17))
+  for part in [
+    "can't be saved",
+    "no such file or folder",
+    "q again to quit, and lose",
+    "goes back.",
+  ] {
+    expect screen.contains(part)
+  }
+}
+
+test "on every screen, any other key withdraws that question and does nothing else" {
+  var app = App(Progress())
+  _ = press(edit app, "\r\rll" + each("", "[", "\x1b", "?", "b", "v]"))
+  app.save_error = "the disk is full"
+  before = copy app
+  for key in every_key[..] + ["Q", "\x1b[B", "\x1b[6~", "\x7f", "\x08", "\x11"] {
+    app.is_confirming_quit = true
+    expect not press(edit app, key).contains("Quit?")
+    expect app == before
+  }
 }
