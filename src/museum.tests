@@ -100,3 +100,13 @@ test "the Portrait Gallery keeps its solo route" {
   alone = heist.replay(portraits, moves.literal("^^^w.<>^>>>>>>>>>>w>^>>>w<v<<<<vvvv>>^>>>v>>v"))
   expect alone.status == :won and alone.pasts.is_empty()
 }
+
+test "Nell doesn't set off for door A while Rudi is crossing its switch" {
+  frames = heist.replay(tomb, moves.literal("...^^..<<<<..>v...")).frames
+  rudi = frames[16..].map(world => world.guards[0].pose.at)
+  nell = frames[16..].map(world => world.guards[1].pose)
+  expect rudi == [cell(8, 1), cell(7, 1), cell(6, 1)]
+  expect nell.all(pose => pose.at == cell(15, 2))
+  expect nell[1].facing == :west and nell[2].facing == :north
+  expect frames[17..].all(world => world.guards[1].errand is :searching(_))
+}
