@@ -194,6 +194,55 @@ test "wherever a switch and its door are, every errand ends, for one guard or fo
   }
 }
 
+// Returns the guards after one turn.
+fn guards_after(gallery: Gallery, take world: World) -> List<Guard> {
+  _ = turns.play(gallery, edit world, [], :wait)
+  world.guards
+}
+
+test "whichever guard is crossing a switch, its door is open to another only from a step away" {
+  set_time_limit(120s)
+  (switch, door, place) =
+    (each(0..horseshoe.size), each(0..horseshoe.size), each(0..horseshoe.size))
+  (crosser, other) = each((0, 1), (1, 0))
+  if door == switch or door == place or place == switch { return }
+  for goal in 0..horseshoe.size {
+    // Either errand takes the crosser to the goal, since that's their post.
+    gallery = horseshoe_with(switch, door, [goal, goal])
+    for errand in [Errand.returning, :heading_for(horseshoe[goal])] {
+      for noise, noise_at in horseshoe {
+        var world = World(gallery, 1)
+        world.guards[crosser] = Guard {
+          pose: Pose { at: horseshoe[switch], facing: :north },
+          errand,
+        }
+
+        world.guards[other].pose.at = horseshoe[place]
+        world.guards[other].errand = :heading_for(noise_at)
+        world.move_doors(gallery.plan)
+        next = guards_after(gallery, world)
+        if next[crosser].pose.at == horseshoe[switch] { continue }
+
+        if (place - door).abs() > 1 {
+          expect next[other] == guards_after(gallery, World { ..world, open_doors: [] })[other]
+        } else if min(place, noise) <= door <= max(place, noise) {
+          expect next[other].pose.at == horseshoe[door]
+        }
+      }
+    }
+  }
+}
+
+test "a guard who stops on a switch to search isn't crossing it" {
+  // The second guard can get nearer to their noise only by going around, through the door.
+  gallery = horseshoe_with(switch: 1, door: 3, posts: [1, 0])
+  var world = World(gallery, 1)
+  world.guards[0].errand = :heading_for(horseshoe[1])
+  world.guards[1].errand = :heading_for(horseshoe[6])
+  world.move_doors(gallery.plan)
+  expect guards_after(gallery, world)[1].pose.at == horseshoe[1]
+}
+
 test "a guard on an errand goes through a door that's held for them, or is a step from its switch" {
   expect columns(guarded(["aS.A.."], 5, "E"), "<w...").last() == 2
   expect columns(guarded(["S.Aa."], 4, "E"), "w...").last() == 1
