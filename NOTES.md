@@ -85,7 +85,7 @@ The museum:
   left it. A guard whose round is blocked waits, and one who's shut out of it waits as near as they
   can get.
 - A guard doesn't set off for a door that's open only because a guard on an errand is crossing its
-  switch, unless that door is one step away.
+  switch, whichever guard that is, unless that door is one step away.
 - A whistle's six steps are counted to where a guard is after their move in that turn.
 - A camera catches nobody, and calls every guard. That outranks a whistle in the same turn, and a
   guard in headphones hears only that. A later alarm of either kind replaces an earlier one.

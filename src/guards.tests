@@ -106,7 +106,7 @@ test "in every small room, a guard takes a shortest walk to as near a noise as t
       for goal in places {
         var at = from, taken = 0
         while taken <= places.size
-            and first_step(gallery.plan, world, at, goal) is some(direction) {
+            and first_step(gallery.plan, world, [], at, goal) is some(direction) {
           (at, taken) = (at.next(direction), taken + 1)
         }
 
@@ -121,7 +121,7 @@ test "between equally short walks, a guard goes north, then east, then south" {
   gallery = room(["...", "...", "...", "#S"])
   corners = [cell(2, 0), cell(0, 0), cell(2, 2), cell(0, 2)]
   firsts = corners.map(
-    goal => first_step(gallery.plan, World(gallery, 1), cell(1, 1), goal)?.name else "none"
+    goal => first_step(gallery.plan, World(gallery, 1), [], cell(1, 1), goal)?.name else "none"
   )
   expect firsts.join(" ") == "north north east south"
 }

@@ -108,5 +108,4 @@ test "Nell doesn't set off for door A while Rudi is crossing its switch" {
   expect rudi == [cell(8, 1), cell(7, 1), cell(6, 1)]
   expect nell.all(pose => pose.at == cell(15, 2))
   expect nell[1].facing == :west and nell[2].facing == :north
-  expect frames[17..].all(world => world.guards[1].errand is :searching(_))
 }

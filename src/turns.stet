@@ -172,8 +172,9 @@ fn move_guards(gallery: Gallery, edit world: World) {
       and truth.keeps_course(before.errand, after.errand)
   }
 
+  fleeting = guards.fleeting_doors(gallery.plan, world)
   for index, round in gallery.guards {
-    world.guards[index] = guards.moved(gallery.plan, world, round, world.guards[index])
+    world.guards[index] = guards.moved(gallery.plan, world, fleeting, round, world.guards[index])
   }
 }
 
