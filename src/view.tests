@@ -579,3 +579,9 @@ test "on every screen, any other key withdraws that question and does nothing el
     expect app == before
   }
 }
+
+test "asking for a longer hint leaves my own attempt as the other take" {
+  var app = playing(0, ">>..^^")
+  expect moves_after(edit app, "{watch_keys(2)}\r{watch_keys(4)}\r") == ">>^^"
+  expect moves_after(edit app, "t") == ">>..^^"
+}
