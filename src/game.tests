@@ -284,3 +284,26 @@ test "with no change, Tab repeats a detour from any gallery's solution" (
   start = gallery.solution.first_items(Int(followed) * 7 % gallery.solution.size)
   check_repeats(Attempt(gallery, start + strayed), number, turn)
 }
+
+test "however many times in a row I take over the solution, t brings back my own attempt" (
+  index: u8,
+  made: List<Move>,
+  rewound: u8,
+  hints: List<u8>,
+) {
+  // No solution begins with a whistle, so the attempt is my own even if that's only a kept move.
+  gallery = galleries[Int(index) % galleries.size]
+  var game = Game(Attempt(gallery, moves.literal("w") + made))
+  game.scrub(-(Int(rewound) % 4))
+  game.take_over(0)
+  mine = copy game.attempt
+  if mine.heist.status is :won { return }
+
+  for hint in hints {
+    watched = gallery.solution[..1 + Int(hint) * 7 % (gallery.solution.size - 1)]
+    game.take_over_solution(watched)
+    var swapped = copy game
+    swapped.swap_takes()
+    expect game.attempt.moves == watched and swapped.attempt == mine
+  }
+}
