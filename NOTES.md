@@ -1,10 +1,7 @@
 # Notes
 
 ## Open questions
-- Should Enter take over a solution whose last move is on the screen? It was asked for "at whichever
-  move", but that heist has already won, and a win discards the other take, so my attempt would be
-  lost against rule 8. Watching alone would also clear the gallery. So Enter does nothing there, and
-  the watching goes on. One step back, it works.
+None.
 
 ## Rules that must always hold
 1. The same moves always play out the same way.
@@ -18,6 +15,8 @@
 7. Tab never gets anyone caught or causes a paradox, and leaves the heist exactly as making those
    moves by hand would.
 8. Taking over loses nothing: `t` brings back the attempt exactly as it stood, even after I quit.
+   However many times in a row I take over the solution, it brings back the attempt of my own that I
+   had before.
 9. Taking over and then pressing Tab, with no change, repeats every loop's deeds, short of closing
    waits and a move that failed.
 10. When I take over a solution, the heist is exactly the one that was on the screen, as if I'd made
@@ -59,8 +58,10 @@ Taking over:
 
 Taking over a solution:
 - Enter ends the watching, playing or paused, and makes no move itself, even just before a loop back.
-- It's a takeover like any other, even if your attempt has no moves, has failed, is being scrubbed
-  or has the very same moves. You land in the present, with no kept moves.
+- It's a takeover like any other, even if your attempt has failed or is being scrubbed. You land in
+  the present, with no kept moves.
+- There's one exception to setting your attempt aside. If it's only the solution's opening moves, or
+  no moves, and has nothing kept, an existing other take is left alone, even if you typed those moves.
 - Enter does nothing before the solution's first move, after its last, or if your attempt has won.
   The row of keys shows it all the same. A gallery that was cleared earlier doesn't stop it.
 

@@ -38,8 +38,9 @@ and press Tab to replay the rest. Kept moves are underlined on the timelines, as
 step, `.` for a wait and `w` for a whistle.
 
 If you want only the start of a solution, press Enter while you watch it, playing or paused. Its
-moves so far become your own, with none kept, and `t` brings back your old attempt. Enter does
-nothing before the solution's first move or after its last, or if your own attempt has already won.
+moves so far become your own, with none kept, and `t` brings back your old attempt. It still does
+if you come back for a longer hint, since the solution's own opening never replaces your other take.
+Enter does nothing before the solution's first move or after its last, or if your own attempt has won.
 Space pauses, `←` and `→` step, and Esc or `v` goes back to your attempt as you left it.
 
 ## What's proved

@@ -115,13 +115,13 @@ pub fn App.take_over_solution(edit self, now: Duration) {
   }
 }
 
-// `after` is at the very heist that was seen, with no later move made or kept, and has the attempt
-// from `before` as its other take.
+// `after` is at the very heist that was seen, with no later move made or kept, and has set aside
+// any attempt of the player's own in `before`.
 pub spec fn carries_on(before: Game, seen: Attempt, after: Game) -> Bool {
   after.attempt.moves == seen.moves
     and after.attempt.heist == seen.heist
     and after.cursor is none
-    and identical(after.other, some(before.attempt))
+    and game.sets_aside(before, after)
     and every deeds in after.attempt.kept { deeds.is_empty() }
 }
 

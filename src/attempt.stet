@@ -179,6 +179,12 @@ pub fn Attempt.drop_kept(edit self) {
 
 pub fn Attempt.has_kept(self) -> Bool { @kept.any(deeds => not deeds.is_empty()) }
 
+// Returns whether this is only the solution's opening moves, or no moves, with nothing kept. The
+// player can always watch those again.
+pub fn Attempt.is_hint(self) -> Bool {
+  @moves == @gallery.solution.first_items(@moves.size) and not @has_kept()
+}
+
 pub fn Attempt.discard_kept(edit self) {
   claim identical(self, Attempt { ..old self, kept: @kept })
   claim every deeds in @kept { deeds.is_empty() }

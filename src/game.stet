@@ -172,14 +172,32 @@ fn Game.can_take_over(self, who: Who) -> Bool {
     and (who < heist.pasts.size or (who == heist.pasts.size and @shown_turn() < heist.turn()))
 }
 
-// Starts an attempt from the solution's moves that have been watched, and sets this one aside.
+// Starts an attempt from the solution's moves that have been watched, and sets this one aside,
+// unless it's only an earlier hint and there's already another take.
 pub fn Game.take_over_solution(edit self, watched: [Move]) {
-  // Whatever was watched, the attempt isn't lost, and watching alone wins nothing.
+  // Whatever was watched, an attempt of your own isn't lost, and watching alone wins nothing.
   claim identical(self, old self)
-    or (identical(@other, some(old @attempt)) and @attempt.heist.status is not :won)
+    or (sets_aside(old self, self) and @attempt.heist.status is not :won)
 
   taken = Attempt(@attempt.gallery, watched)
-  if @can_take_over_solution(taken) { self = Game(taken, @attempt) }
+  if not @can_take_over_solution(taken) { return }
+  aside = if @attempt.is_hint() and @other is some(other) { other } else { @attempt }
+  self = Game(taken, aside)
+}
+
+// `after` has the attempt from `before` as its other take. But one that only follows the solution
+// leaves an existing other take alone.
+pub spec fn sets_aside(before: Game, after: Game) -> Bool {
+  if only_follows_solution(before.attempt) and before.other is not none {
+    identical(after.other, before.other)
+  } else {
+    identical(after.other, some(before.attempt))
+  }
+}
+
+pub spec fn only_follows_solution(attempt: Attempt) -> Bool {
+  attempt.moves.is_prefix_of(attempt.gallery.solution)
+    and every deeds in attempt.kept { deeds.is_empty() }
 }
 
 // A solution that has reached its win is refused, since a win would discard the attempt that's set

@@ -111,6 +111,23 @@ test "a solution's moves become mine, and my attempt is set aside with its kept 
   expect game == Game(game_after(watched).attempt, mine)
 }
 
+test "only the solution's opening moves, with nothing kept, leave the other take alone" {
+  (written, is_opening) = each(
+    ("", true),
+    (">>", true),
+    (">>^^>>/>", true),
+    (">>.", false),
+    (">>/", false),
+    ("^^>>", false),
+  )
+  kept: List<List<Deed>> = each([[], []], [[Deed.whistle], []], [[], [Deed.whistle]])
+  mine = Attempt(galleries[0], moves.literal(written), kept)
+  other = Attempt(galleries[0], moves.literal("w"))
+  var game = Game(mine, other)
+  game.take_over_solution(moves.literal(">>^"))
+  expect game.other == if is_opening and kept == [[], []] { other } else { mine }
+}
+
 test "a solution isn't taken over before its first move, at its win, or after mine" {
   (mine, watched) = each((".", ""), (".", ">>"), ("", ">>"), (">>", ">"))
   var game = Game(Attempt(room(["S$E"]), moves.literal(mine)))
@@ -210,7 +227,12 @@ test "takes and kept moves agree with a slow model" (opening: u8, steps: Steps) 
         count = Int(wanted) % (workshop.solution.size + 1)
         game.apply(:take_over_solution(workshop.solution[..count]))
         if now.status is not :won and 0 < count < workshop.solution.size {
-          other = replace(edit model, ModelTake { made: workshop.solution[..count] })
+          left = replace(edit model, ModelTake { made: workshop.solution[..count] })
+          hints = List.filled_by(workshop.solution.size, size => ModelTake {
+            made: workshop.solution[..size],
+          })
+
+          if other is none or not hints.has(left) { other = left }
         }
       }
       :play_kept => {

@@ -435,3 +435,21 @@ test "if a save works while the question is open, it says so, and still takes a 
     expect read_file("saves/progress.json") == `{"galleries":{"cloakroom":{"moves":">>"}}}`
   })
 }
+
+test "my attempt outlasts several hints, with a restart between them" with scenarios {
+  on_machine(() => {
+    for (keys, mine, other) in [
+      ("\r\rll  kkv]]\r", ">>", ">>..^^"),
+      ("\rv]]]]\rv]]]\r", ">>^", ">>..^^"),
+      ("\rt", ">>..^^", ">>^"),
+      ("\rt", ">>^", ">>..^^"),
+    ] {
+      game = start()
+      game.type_text(keys)
+      quit(game)
+      expect (read_file("progress.json") else "").contains(
+        "\"moves\":\"{mine}\",\"other\":\{\"moves\":\"{other}\"}"
+      )
+    }
+  })
+}

@@ -521,12 +521,13 @@ test "an earlier self of a solution that I've taken over can be taken over in tu
 }
 
 test "taking over a solution ends the watching, even if both takes already have its moves" {
-  var app = playing(0, "w")
+  mine = each("w", ">>")
+  var app = playing(0, mine)
   for _ in 0..3 {
     expect moves_after(edit app, watch_keys(2) + "\r") == ">>" and app.demo is none
   }
 
-  expect moves_after(edit app, "t") == ">>"
+  expect moves_after(edit app, "t") == mine
 }
 
 test "a solution that's taken over looks as if I'd typed it, and t brings back any attempt" (
@@ -542,15 +543,17 @@ test "a solution that's taken over looks as if I'd typed it, and t brings back a
 
   // This leaves most attempts with kept moves, another take and a cursor.
   _ = press(edit app, "[[1]")
-  before = copy app.game?.attempt else panic("the gallery was left")
-  if before.heist.status is :won { return }
+  before = copy app.game else panic("the gallery was left")
+  if before.attempt.heist.status is :won { return }
+  opening = Attempt(gallery, gallery.solution.first_items(before.attempt.moves.size))
+  aside = if before.attempt == opening { before.other else opening } else { before.attempt }
 
   by_hand = screen_after(gallery, keys_for(gallery.solution[..count]))
   expect press(edit app, watch_keys(count) + "\r") == by_hand
   expect press(edit app, "\t") == by_hand
   expect app.unsaved.resume(gallery) == app.game and not app.progress.has_win()
   _ = press(edit app, "t")
-  expect app.game?.attempt == before
+  expect app.game?.attempt == aside
 }
 
 test "the question before quitting fits the smallest screen, however long the path is" {
@@ -584,4 +587,10 @@ test "asking for a longer hint leaves my own attempt as the other take" {
   var app = playing(0, ">>..^^")
   expect moves_after(edit app, "{watch_keys(2)}\r{watch_keys(4)}\r") == ">>^^"
   expect moves_after(edit app, "t") == ">>..^^"
+}
+
+test "a hint is set aside if I've added to it, or have no other take" {
+  var added = playing(0, ">>..^^"), alone = playing(0, ">>")
+  expect moves_after(edit added, "{watch_keys(2)}\r {watch_keys(4)}\rt") == ">>."
+  expect moves_after(edit alone, "{watch_keys(4)}\rt") == ">>"
 }
