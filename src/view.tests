@@ -594,3 +594,10 @@ test "a hint is set aside if I've added to it, or have no other take" {
   expect moves_after(edit added, "{watch_keys(2)}\r {watch_keys(4)}\rt") == ">>."
   expect moves_after(edit alone, "{watch_keys(4)}\rt") == ">>"
 }
+
+test "Backspace undoes whether it's sent as byte 8 or as byte 127, and h still steps west" {
+  var app = playing(0, ">>>")
+  for (key, expected) in [("\x08", ">>"), ("\x7f", ">"), ("h", "><")] {
+    expect moves_after(edit app, key) == expected
+  }
+}
