@@ -601,3 +601,14 @@ test "Backspace undoes whether it's sent as byte 8 or as byte 127, and h still s
     expect moves_after(edit app, key) == expected
   }
 }
+
+test "after any keys, either code for Backspace does just what u does" (keys: List<u8>) {
+  var app = playing(0, ">>/>")
+  for key in keys.first_items(6) { _ = press(edit app, every_key[Int(key) % every_key.size]) }
+  var with_u = copy app
+  screen = press(edit with_u, "u")
+  for backspace in ["\x08", "\x7f"] {
+    var with_backspace = copy app
+    expect press(edit with_backspace, backspace) == screen and with_backspace == with_u
+  }
+}
