@@ -82,7 +82,7 @@ pub fn play(edit app: App, game: Game, rows: Size) {
   if ui.is_pressed(:tab) { app.change_game(:play_kept) }
   if ui.is_pressed(:char('x')) { app.change_game(:drop_kept) }
   if ui.is_pressed(:char('t')) { app.change_game(:swap_takes) }
-  if ui.is_pressed(:char('u')) or ui.is_pressed(:backspace) { app.change_game(:undo) }
+  if ui.is_pressed(:char('u')) or is_backspace_pressed() { app.change_game(:undo) }
 
   if ui.is_pressed(:char('r')) { app.change_game(:rewind) }
   if ui.is_pressed(:char('v')) { app.demo = Demo(game.attempt.gallery) }
@@ -90,6 +90,11 @@ pub fn play(edit app: App, game: Game, rows: Size) {
   if ui.is_pressed(:char('b')) { app.page = :briefing }
   if game.cursor is none and ui.is_pressed(:escape) { app.leave_gallery() }
   if ui.is_pressed(:escape) { app.change_game(:return_to_present) }
+}
+
+// Some terminals send Backspace as Ctrl-H.
+fn is_backspace_pressed() -> Bool {
+  ui.is_pressed(:backspace) or ui.is_pressed(:char('h'), mods: :ctrl)
 }
 
 pub type Choice = watch_on | take_over | go_back
