@@ -122,7 +122,22 @@ pub spec fn carries_on(before: Game, seen: Attempt, after: Game) -> Bool {
     and after.attempt.heist == seen.heist
     and after.cursor is none
     and game.sets_aside(before, after)
-    and every deeds in after.attempt.kept { deeds.is_empty() }
+    and game.only_follows_solution(after.attempt)
+}
+
+// However many times in a row the solution is taken over, the other take is the attempt of your own
+// that you had before, whether you were playing it or it was already set aside.
+pub proof fn hints_keep_your_attempt(games: [Game], seen: [Attempt], count: Int) {
+  require games.size == seen.size + 1 and 1 <= count <= seen.size
+  require every index, hint in seen { carries_on(games[index], hint, games[index + 1]) }
+  claim game.sets_aside(games[0], games[count])
+
+  if count > 1 {
+    hints_keep_your_attempt(games, seen, count - 1)
+    prove carries_on(games[count - 2], seen[count - 2], games[count - 1])
+  }
+
+  prove carries_on(games[count - 1], seen[count - 1], games[count])
 }
 
 fn record(edit whole: Progress, edit unsaved: Progress, game: Game) {

@@ -10,6 +10,7 @@ pub type Demo {
   // When it last played a move by itself, by the screen's clock.
   pub readonly played_at: Duration? = none,
 }
+  claim @game.attempt.moves.is_prefix_of(@game.attempt.gallery.solution)
 
 pub fn Demo.new(gallery: Gallery) -> Demo { Demo { game: Game(Attempt(gallery)) } }
 
