@@ -132,12 +132,7 @@ pub proof fn hints_keep_your_attempt(games: [Game], seen: [Attempt], count: Int)
   require every index, hint in seen { carries_on(games[index], hint, games[index + 1]) }
   claim game.sets_aside(games[0], games[count])
 
-  if count > 1 {
-    hints_keep_your_attempt(games, seen, count - 1)
-    prove carries_on(games[count - 2], seen[count - 2], games[count - 1])
-  }
-
-  prove carries_on(games[count - 1], seen[count - 1], games[count])
+  if count > 1 { hints_keep_your_attempt(games, seen, count - 1) }
 }
 
 fn record(edit whole: Progress, edit unsaved: Progress, game: Game) {

@@ -132,6 +132,8 @@ pub fn Attempt.play_kept(edit self) -> Stop? {
   var now = copy @heist, made = copy @moves, kept = copy @kept, stop: Stop? = none
   while playback.next_move(now, kept) is some(move) {
     invariant truth.outcome(@gallery, made) == now and truth.are_allowed(@gallery, made)
+
+    // Tab has only added moves so far, and each is one that a player could make.
     invariant adds_moves(@moves, made)
 
     // A move is tried on a copy, so any capture or paradox here was there before Tab.
