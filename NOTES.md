@@ -1,7 +1,8 @@
 # Notes
 
 ## Open questions
-None.
+- Should `q` put the wins back if the save was removed and I've made no move since? Nothing is
+  waiting then, so it quits without writing, as was asked, and the next start is a fresh one.
 
 ## Rules that must always hold
 1. The same moves always play out the same way.
@@ -53,8 +54,8 @@ Taking over:
 - If you take over again, the moves still kept for your loop follow its deeds, and later loops keep
   theirs. Moves that Enter passed over in a loop that's now kept afresh are left in the other take.
 - Your own moves go in ahead of the kept ones, and use none up. Enter, `u` and `r` leave them alone.
-- Each takeover sets aside the attempt as it stood, with its kept moves, in place of any set aside
-  before. A win discards the kept moves and the other take, and undoing it doesn't bring them back.
+- Taking over a loop sets aside the attempt as it stood, with its kept moves, in place of any other
+  take. A win discards the kept moves and the other take, and undoing it doesn't bring them back.
 
 Taking over a solution:
 - Enter ends the watching, playing or paused, and makes no move itself, even just before a loop back.
@@ -100,7 +101,8 @@ Progress:
   all that it has.
 - If the save file is removed or replaced while the game runs, the next save puts back every win
   that the game knows of. To start afresh, quit first.
-- A save makes the usual folder again if it's gone. A folder that `--save` names is never made.
+- A save makes the usual folder again if it's gone. A folder that `--save` names is never made, and
+  nor is one that a broken link leads to.
 - Saved moves that win, as they might once a gallery has been changed, clear it when it's entered,
   or for the other take, when it's swapped in. Moves kept for a loop that it no longer has are dropped.
 - A save file that can't be read stops the game from starting, and is left alone. A save that fails

@@ -11,8 +11,8 @@ There are eight galleries, with guards, lasers, crates and cameras.
 
 It needs a terminal of at least 80 by 17, and looks best from 80 by 24 up. Progress is saved as you
 play, in `$XDG_STATE_HOME/timeloop` or else `~/.local/state/timeloop`, unless you pass `--save`.
-If `q` finds progress that it can't save, it says why and asks first. Another `q` tries once more and
-quits either way, and any other key goes back. Ctrl-C never asks.
+If `q` finds progress that it can't save, it says why and asks first. Another `q` tries once more
+and quits either way, and any other key goes back. Ctrl-C never asks.
 
 | Key | What it does |
 |-|-|
@@ -40,8 +40,8 @@ step, `.` for a wait and `w` for a whistle.
 If you want only the start of a solution, press Enter while you watch it, playing or paused. Its
 moves so far become your own, with none kept, and `t` brings back your old attempt. It still does
 if you come back for a longer hint, since the solution's own opening never replaces your other take.
-Enter does nothing before the solution's first move or after its last, or if your own attempt has won.
-Space pauses, `←` and `→` step, and Esc or `v` goes back to your attempt as you left it.
+Enter does nothing before the solution's first move or after its last, or if your own attempt has
+won. Space pauses, `←` and `→` step, and Esc or `v` goes back to your attempt as you left it.
 
 ## What's proved
 These hold for any gallery and any moves. They're about calls that return, so they don't rule out a
@@ -76,16 +76,19 @@ Going back:
 Taking over:
 - Tab never gets anyone caught or causes a paradox. It only adds moves that you could have made, and
   leaves the heist just as making them by hand would.
-- A takeover sets your attempt aside exactly as it stood, as the other take. The next takeover
-  replaces that take, and a win discards it. For an earlier self, this assumes that the takeover
+- Taking over a loop sets your attempt aside exactly as it stood, as the other take, in place of any
+  earlier one. A win discards that take. For an earlier self, this assumes that the takeover
   isn't itself a win, which is only tested.
 - Unless you're scrubbing, `t` swaps the two takes. It changes neither, unless the one that comes in
   has already won.
 - Taking over your own loop goes back as a rewind does, and needs a cursor in the past. You can't
   take over a loop that you haven't reached, or any loop after a win.
-- Taking over a solution ends the watching and sets your attempt aside. You get the heist as far as
-  the solution has played it, with no kept moves, and never a win. If the solution moves at the very
-  instant that you press Enter, that move is left out.
+- Taking over a solution ends the watching. You get the heist as far as the solution has played it,
+  with no kept moves, and never a win. If the solution moves at the very instant that you press
+  Enter, that move is left out.
+- It sets your attempt aside, unless you already have another take and your attempt is only the
+  solution's opening moves, with nothing kept. However many more times in a row you take it over,
+  the other take stays the same.
 - You can take over a solution except before its first move, once it has won, or once you have. Then
   nothing changes.
 - A move, an undo or a rewind leaves the kept moves alone, unless it wins. A won attempt has no kept
@@ -99,6 +102,8 @@ Progress (reading and writing the save file itself is only tested):
   it's saved is only tested.
 - Merging your progress with a save keeps every win from both, the attempts that you've changed, and
   the save's other attempts.
+- A first `q` tries to save, and quits only if nothing is left queued. Otherwise it opens its
+  question, with a reason, and a `q` there quits. No screen has a way of its own to quit.
 - When you quit, or the terminal fails, the game saves what's queued or exits with an error. After
   that error, whatever wasn't saved is lost, even a win.
 
@@ -109,7 +114,8 @@ Progress (reading and writing the save file itself is only tested):
 - The order in which selves act within a turn, and that your own step is refused only when it's
   blocked, or picks up what's there.
 - Which way a guard goes on an errand, which of several alarms they choose, how they search, and
-  that they ever get back to their round. Also when a guard on their round dozes.
+  that they ever get back to their round. Also when a guard on their round dozes, and that they
+  don't set off for a door that's open only in passing.
 - Which moves are allowed when, and that each key leads to its command. Watching a solution leaves
   your attempt alone.
 - That watching plays the solution's moves in order, and that those which Enter takes over are just
@@ -117,11 +123,14 @@ Progress (reading and writing the save file itself is only tested):
 - Where taking over an earlier self puts you, which moves are kept, and which one `x` drops. That
   Tab plays those very deeds and stops no sooner than it must, so that with no change it repeats
   every loop. These are compared with a slow model.
+- That `q` works on every screen, that its question can be read, and that another key only withdraws
+  it.
 - The drawing of the screen, and the words in which a paradox is told, or Tab says why it stopped.
 - That each save merges with what the file holds and writes the result, and that the game opens
   where you left it. This is tried with crashes, signals, a full disk and several copies of the game
   at once. Unless saving fails, a win is saved before it's shown, but a kill can lose the last
   quarter of a second's other moves.
+- That a save makes the usual folder again if it's gone, and never one that `--save` names.
 
 ## The code
 | In src/ | What's there |
