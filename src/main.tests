@@ -453,3 +453,11 @@ test "my attempt outlasts several hints, with a restart between them" with scena
     }
   })
 }
+
+test "q quits if it's typed just behind a key that opens or closes a page" with scenarios {
+  on_machine(() => {
+    game = start()
+    game.type_text(each("\r", "\r\r", "\r\rl?", "\r\rl?\r") + "q")
+    expect game.wait_for_exit(2s) == 0
+  })
+}

@@ -6,6 +6,9 @@ import ./palette
 
 // Shows the question, if it's being asked, over any screen. Returns whether q was pressed.
 pub fn show(edit app: App) -> Bool {
+  // Intercepting slows every key down, and is only needed to get past a dialog.
+  if app.page is none and not app.is_confirming_quit { return ui.is_pressed(:char('q')) }
+
   var is_pressed = false
   ui.intercept_keys(event => {
     match event {
