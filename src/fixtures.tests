@@ -1,8 +1,10 @@
 // Helpers that the tests share.
 import ./attempt { Attempt }
 import ./gallery { Gallery, Story }
+import ./game { Game }
 import ./heist { Heist }
 import ./moves
+import ./museum
 import ./plan { Plan }
 
 // Returns a gallery whose plan has these rows at its top left, and is solid wall elsewhere.
@@ -24,6 +26,23 @@ pub fn room(rows: [Str]) -> Gallery {
 
 pub fn after(gallery: Gallery, written: Str) -> Heist {
   heist.replay(gallery, moves.literal(written))
+}
+
+pub fn game_after(gallery: Gallery, written: Str) -> Game {
+  Game(Attempt(gallery, moves.literal(written)))
+}
+
+// Returns the gallery that a generated number stands for.
+pub fn pick_gallery(choice: u8) -> Gallery { museum.galleries[Int(choice) % museum.galleries.size] }
+
+// Generated numbers lean toward small ones, so they're multiplied to reach the later loops too.
+const opening_stride = 7
+
+// Returns the solution's opening moves that a generated number stands for. They stop short of the
+// win.
+pub fn pick_opening(gallery: Gallery, choice: u8, min_moves: Size = 0) -> List<moves.Move> {
+  count = min_moves + Int(choice) * opening_stride % (gallery.solution.size - min_moves)
+  copy gallery.solution[..count]
 }
 
 // Writes each loop's kept moves as a save writes moves, with a slash between two loops.

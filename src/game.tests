@@ -1,14 +1,14 @@
 import ./deeds { Deed }
 import ./devices { Laser }
-import ./fixtures { room, written_kept }
+import ./fixtures { game_after, pick_gallery, pick_opening, room, written_kept }
 import ./gallery { Gallery }
 import ./grid { cell }
-import ./museum { galleries }
+import ./museum
 
-fn game_after(written: Str) -> Game { Game(Attempt(room(["Sk.."]), moves.literal(written))) }
+const corridor = room(["Sk.."])
 
 test "the cursor stops at the start of the loop, and at midnight or a paradox" {
-  var game = game_after(">>")
+  var game = game_after(corridor, ">>")
   game.scrub(-9)
   expect game.cursor == 0
   game.scrub(2)
@@ -16,45 +16,45 @@ test "the cursor stops at the start of the loop, and at midnight or a paradox" {
   game.scrub(99)
   expect game.cursor == 24
 
-  game = game_after("....>/>")
+  game = game_after(corridor, "....>/>")
   game.scrub(99)
   expect game.cursor == 5
 }
 
 test "a move or an undo while scrubbing only returns to the present" {
-  var game = game_after(">>")
+  var game = game_after(corridor, ">>")
   game.scrub(each(-1, 1))
   if each(true, false) { game.play(:act(:wait)) } else { game.undo() }
-  expect game == game_after(">>")
+  expect game == game_after(corridor, ">>")
 }
 
 test "rewinding goes to the cursor, then the loop's start, then the start of the loop before" {
-  var game = game_after("../>>>")
+  var game = game_after(corridor, "../>>>")
   game.scrub(-1)
   for expected in ["../>>", "../", "", ""] {
     game.rewind()
-    expect game == game_after(expected)
+    expect game == game_after(corridor, expected)
   }
 }
 
 test "rewinding to the future changes nothing" {
-  var game = game_after(">>")
+  var game = game_after(corridor, ">>")
   game.scrub(3)
   game.rewind()
-  expect game == game_after(">>")
+  expect game == game_after(corridor, ">>")
 }
 
 test "a takeover is at the turn on the screen, and sets the attempt aside" {
-  var game = game_after("....>/..")
+  var game = game_after(corridor, "....>/..")
   (turns, expected) = each((-1, "."), (0, ".."), (4, "....>."))
   game.scrub(turns)
   game.take_over(0)
   expect moves.format(game.attempt.moves) == expected and game.cursor is none
-  expect game.other == game_after("....>/..").attempt
+  expect game.other == game_after(corridor, "....>/..").attempt
 }
 
 test "my own loop's number needs a cursor in the past, and a later loop's does nothing" {
-  var game = game_after("./>>")
+  var game = game_after(corridor, "./>>")
   (turns, who) = each((0, 1), (1, 1), (0, 2), (-1, 2), (-1, 3))
   game.scrub(turns)
   before = copy game
@@ -63,9 +63,9 @@ test "my own loop's number needs a cursor in the past, and a later loop's does n
 }
 
 test "the takes swap, and a later takeover replaces the one that was set aside" {
-  var game = game_after(">>>")
+  var game = game_after(corridor, ">>>")
   game.swap_takes()
-  expect game == game_after(">>>")
+  expect game == game_after(corridor, ">>>")
   for _ in 0..2 {
     game.scrub(-1)
     game.take_over(0)
@@ -79,10 +79,10 @@ test "the takes swap, and a later takeover replaces the one that was set aside" 
 
 test "a win discards the kept moves and the other take, and no loop can be taken over after it" {
   gallery = room(["S$E"])
-  var game = Game(Attempt(gallery, moves.literal("./w/")))
+  var game = game_after(gallery, "./w/")
   game.take_over(1)
   for move in moves.literal(">>") { game.play(move) }
-  won = Game(Attempt(gallery, moves.literal("./>>")))
+  won = game_after(gallery, "./>>")
   expect game == won
   game.scrub(-3)
   game.take_over(each(0, 1))
@@ -91,7 +91,7 @@ test "a win discards the kept moves and the other take, and no loop can be taken
 }
 
 test "Tab, x and t while scrubbing only return to the present" {
-  var game = game_after(">>>")
+  var game = game_after(corridor, ">>>")
   game.scrub(-2)
   game.take_over(0)
   before = copy game
@@ -101,14 +101,14 @@ test "Tab, x and t while scrubbing only return to the present" {
 }
 
 test "a solution's moves become mine, and my attempt is set aside with its kept moves" {
-  var game = game_after(">>>")
+  var game = game_after(corridor, ">>>")
   game.scrub(-2)
   game.take_over(0)
   mine = copy game.attempt
   game.scrub(each(-1, 0, 1))
   watched = each(">", "..w/", "./>")
   game.take_over_solution(moves.literal(watched))
-  expect game == Game(game_after(watched).attempt, mine)
+  expect game == Game(game_after(corridor, watched).attempt, mine)
 }
 
 test "only the solution's opening moves, with nothing kept, leave the other take alone" {
@@ -121,8 +121,8 @@ test "only the solution's opening moves, with nothing kept, leave the other take
     ("^^>>", false),
   )
   kept: List<List<Deed>> = each([[], []], [[Deed.whistle], []], [[], [Deed.whistle]])
-  mine = Attempt(galleries[0], moves.literal(written), kept)
-  other = Attempt(galleries[0], moves.literal("w"))
+  mine = Attempt(museum.cloakroom, moves.literal(written), kept)
+  other = Attempt(museum.cloakroom, moves.literal("w"))
   var game = Game(mine, other)
   game.take_over_solution(moves.literal(">>^"))
   expect game.other == if is_opening and kept == [[], []] { other } else { mine }
@@ -130,7 +130,7 @@ test "only the solution's opening moves, with nothing kept, leave the other take
 
 test "a solution isn't taken over before its first move, at its win, or after mine" {
   (mine, watched) = each((".", ""), (".", ">>"), ("", ">>"), (">>", ">"))
-  var game = Game(Attempt(room(["S$E"]), moves.literal(mine)))
+  var game = game_after(room(["S$E"]), mine)
   before = copy game
   game.take_over_solution(moves.literal(watched))
   expect game == before
@@ -200,7 +200,7 @@ type Steps = List<Step> where it.size <= 40
 const openings = ["", "<vv/.>>", "v</.v>>", ">>/<v/w.>", "../>/./w", "v</v.>>"]
 
 test "takes and kept moves agree with a slow model" (opening: u8, steps: Steps) {
-  var game = Game(Attempt(workshop, moves.literal(openings[Int(opening) % openings.size])))
+  var game = game_after(workshop, openings[Int(opening) % openings.size])
   var model = ModelTake { made: game.attempt.moves }, other: ModelTake? = none
   for step in steps {
     now = model.now()
@@ -302,8 +302,8 @@ test "with no change, Tab repeats a detour from any gallery's solution" (
   number: u8,
   turn: u8,
 ) {
-  gallery = galleries[Int(index) % galleries.size]
-  start = gallery.solution.first_items(Int(followed) * 7 % gallery.solution.size)
+  gallery = pick_gallery(index)
+  start = pick_opening(gallery, followed)
   check_repeats(Attempt(gallery, start + strayed), number, turn)
 }
 
@@ -311,18 +311,18 @@ test "however many times in a row I take over the solution, t brings back my own
   index: u8,
   made: List<Move>,
   rewound: u8,
-  hints: List<u8>,
+  choices: List<u8>,
 ) {
   // No solution begins with a whistle, so the attempt is my own even if that's only a kept move.
-  gallery = galleries[Int(index) % galleries.size]
+  gallery = pick_gallery(index)
   var game = Game(Attempt(gallery, moves.literal("w") + made))
   game.scrub(-(Int(rewound) % 4))
   game.take_over(0)
   mine = copy game.attempt
   if mine.heist.status is :won { return }
 
-  for hint in hints {
-    watched = gallery.solution[..1 + Int(hint) * 7 % (gallery.solution.size - 1)]
+  for choice in choices {
+    watched = pick_opening(gallery, choice, min_moves: 1)
     game.take_over_solution(watched)
     var swapped = copy game
     swapped.swap_takes()

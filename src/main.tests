@@ -2,6 +2,7 @@
 // time.
 import extra/tui
 import ./fixtures { keys_for }
+import ./gallery { Gallery }
 import ./moves
 import ./museum
 import server/scenarios {
@@ -9,6 +10,7 @@ import server/scenarios {
 }
 
 const win_cloakroom = "\r\rllkkll\r" + "l".repeat(17)
+const reach_portraits = win_cloakroom + "\r\r\r"
 
 fn on_machine(settings: [Text] = [], scene: fn()) {
   scenarios.run(main, autostart: false, settings: ["HOME=/home/ada"] + settings, scene: scene)
@@ -41,6 +43,26 @@ fn quit(game: HostProcess) {
 fn has_put_terminal_back(game: HostProcess) -> Bool {
   game.terminal_output().contains("\x1b[?1049l")
 }
+
+const cloakroom_cleared = `{"galleries":{"cloakroom":{"best":2,"moves":""}}}`
+
+// Returns a save that has these moves at a gallery, and has cleared the ones before it.
+fn save_at(gallery: Gallery, written: Str) -> Text {
+  var cleared = ""
+  for earlier in museum.galleries {
+    if earlier.id == gallery.id { break }
+    cleared.add("\"{earlier.id}\":\{\"best\":2},")
+  }
+
+  "\{\"galleries\":\{{cleared}\"{gallery.id}\":\{\"moves\":\"{written}\"}}}"
+}
+
+fn saved_text() -> Text { read_file("progress.json") else "" }
+
+// With these arguments, every save fails until `make_missing_folder` is called.
+const save_in_missing_folder = "--save saves/progress.json"
+
+fn make_missing_folder() { write_file("saves/readme", "") }
 
 test "a win and a half-played gallery are both there the next time" with scenarios {
   on_machine(() => {
@@ -100,7 +122,7 @@ test "a save that fails is shown, and tried again" with scenarios {
     if each(true, false) {
       main_host().edit_disk(disk => disk.free_bytes = 1 << 20)
       expect becomes_true(2s, () => not screen(game).contains("Not saved"))
-      expect (read_file("progress.json") else "").contains(`"best":2`)
+      expect saved_text().contains(`"best":2`)
     } else {
       game.type_text("qq")
       expect game.wait_for_exit(2s) == 1
@@ -109,7 +131,7 @@ test "a save that fails is shown, and tried again" with scenarios {
 }
 
 test "a file that doesn't hold progress is left alone" with scenarios {
-  contents = each("", "shopping list", `{"milk":1}`, `{"galleries":{"cloakroom":{"moves":"?"}}}`)
+  contents = each("", "shopping list", `{"milk":1}`, save_at(museum.cloakroom, "?"))
   on_machine(() => {
     write_file("progress.json", contents)
     ran = run_command("--save progress.json")
@@ -128,11 +150,11 @@ test "it says so if there's no terminal" with scenarios {
 test "saved moves that turn out to win clear their gallery" with scenarios {
   on_machine(() => {
     // The game could have left these, if a later version made the gallery easier.
-    write_file("progress.json", `{"galleries":{"cloakroom":{"moves":">>^^>>/>>>>>>>>>>>>>>>>>"}}}`)
+    write_file("progress.json", save_at(museum.cloakroom, ">>^^>>/>>>>>>>>>>>>>>>>>"))
     game = start()
     press(game, "\r", "history holds")
     quit(game)
-    expect read_file("progress.json") == `{"galleries":{"cloakroom":{"best":2,"moves":""}}}`
+    expect read_file("progress.json") == cloakroom_cleared
   })
 }
 
@@ -142,7 +164,7 @@ test "a win is saved if the input ends just after it" with scenarios {
     game.type_text(win_cloakroom)
     game.close_input()
     expect game.wait_for_exit(6s) == 130
-    expect read_file("progress.json") == `{"galleries":{"cloakroom":{"best":2,"moves":""}}}`
+    expect read_file("progress.json") == cloakroom_cleared
   })
 }
 
@@ -156,17 +178,17 @@ test "a win is saved by the time that it's shown" with scenarios {
     expect screen(game).contains("history holds")
     game.signal(:kill)
     _ = game.wait_for_exit(1s)
-    expect read_file("progress.json") == `{"galleries":{"cloakroom":{"best":2,"moves":""}}}`
+    expect read_file("progress.json") == cloakroom_cleared
   })
 }
 
 test "a save puts back the wins that the file has lost while the game ran" with scenarios {
   on_machine(() => {
     game = start()
-    press(game, win_cloakroom + "\r\r\r", "Steal the minute hand")
+    press(game, reach_portraits, "Steal the minute hand")
 
     // A sync tool, say, puts back a copy from before the win.
-    write_file("progress.json", `{"galleries":{"cloakroom":{"moves":">"}}}`)
+    write_file("progress.json", save_at(museum.cloakroom, ">"))
     press(game, " ", "(turn 1)")
     quit(game)
     expect screen(start()).contains("★ 2 loops")
@@ -187,7 +209,7 @@ test "moves that are still waiting to be saved survive Ctrl-C and a signal" with
     }
 
     _ = game.wait_for_exit(6s)
-    expect read_file("progress.json") == `{"galleries":{"cloakroom":{"moves":">>>"}}}`
+    expect read_file("progress.json") == save_at(museum.cloakroom, ">>>")
   })
 }
 
@@ -208,10 +230,11 @@ test "kept moves and the other take are there the next time" with scenarios {
 
 test "the whole Clock Tower is taken over, and replayed after a restart" with scenarios {
   on_machine(() => {
-    cleared = museum.galleries[..7].map(gallery => "\"{gallery.id}\":\{\"best\":2}").join(",")
-    solution = museum.galleries[7].solution
-    unfinished = "\"clock_tower\":\{\"moves\":\"{moves.format(solution[..solution.size - 1])}\"}"
-    write_file("progress.json", "\{\"galleries\":\{{cleared},{unfinished}}}")
+    solution = museum.clock_tower.solution
+    write_file(
+      "progress.json",
+      save_at(museum.clock_tower, moves.format(solution[..solution.size - 1])),
+    )
     first = start()
     press(first, "\r\x1b[H1", "Loop 1 of 4")
     quit(first)
@@ -230,23 +253,20 @@ test "the whole Clock Tower is taken over, and replayed after a restart" with sc
     expect screen(second) == before
     press(second, "j", "history holds")
     quit(second)
-    expect (read_file("progress.json") else "").contains(`"clock_tower":{"best":4,"moves":""}`)
+    expect saved_text().contains(`"clock_tower":{"best":4,"moves":""}`)
   })
 }
 
 test "a solution that I've taken over is there the next time, and so is my attempt" with scenarios {
   on_machine(() => {
-    cleared = museum.galleries[..3].map(gallery => "\"{gallery.id}\":\{\"best\":2}").join(",")
-    caught = `"gems":{"moves":"^^^.........vvvvvv/>>>>..>>.>>..>>"}`
-    write_file("progress.json", "\{\"galleries\":\{{cleared},{caught}}}")
+    write_file("progress.json", save_at(museum.gems, "^^^.........vvvvvv/>>>>..>>.>>..>>"))
     first = start()
     press(first, "\r\x1b[H]]]]]1", "Loop 1 of 2   11:57:25 (turn 5)")
     mine = screen(first)
     press(first, "v" + "]".repeat(26) + "\r", "Loop 2 of 2   11:57:20 (turn 4)")
     quit(first)
-    expect (read_file("progress.json") else "").contains(
-      `"gems":{"moves":"^^^............vvvvvv/>>>>","other":{"moves":"^^^..","kept":`
-    )
+    expect saved_text()
+      .contains(`"gems":{"moves":"^^^............vvvvvv/>>>>","other":{"moves":"^^^..","kept":`)
 
     second = start()
     press(second, "\r", "Loop 2 of 2   11:57:20 (turn 4)")
@@ -270,9 +290,9 @@ fn remove(path: Str) {
 test "both wins are saved if the usual folder is removed between them" with scenarios {
   on_machine(() => {
     game = start("")
-    press(game, win_cloakroom + "\r\r\r", "Steal the minute hand")
+    press(game, reach_portraits, "Steal the minute hand")
     remove("/home/ada/.local/state/timeloop")
-    press(game, keys_for(museum.galleries[1].solution), "history holds")
+    press(game, keys_for(museum.portraits.solution), "history holds")
     expect not screen(game).contains("Not saved")
     quit(game)
     expect screen(start("")).count("★ 2 loops") == 2
@@ -288,7 +308,7 @@ test "however much of the usual path is removed, the next save puts it back" wit
   removed = "/" + path[..each(1..path.size + 1)].join("/")
   on_machine([setting], () => {
     game = start("")
-    press(game, win_cloakroom + "\r\r\r", "Steal the minute hand")
+    press(game, reach_portraits, "Steal the minute hand")
     for turn in 1..=2 {
       remove(removed)
       press(game, " ", "(turn {turn})")
@@ -323,11 +343,11 @@ const question = "Press q again to quit, and lose what isn't saved."
 
 test "q asks before it loses a win, so that I can make the missing folder" with scenarios {
   on_machine(() => {
-    game = start("--save saves/progress.json")
+    game = start(save_in_missing_folder)
     press(game, win_cloakroom + "q", question)
-    write_file("saves/readme", "")
+    make_missing_folder()
     quit(game)
-    expect screen(start("--save saves/progress.json")).contains("★ 2 loops")
+    expect screen(start(save_in_missing_folder)).contains("★ 2 loops")
   })
 }
 
@@ -370,13 +390,13 @@ test "on every screen, and whatever stops a save, one q loses nothing" with scen
 
     main_host().edit_disk(disk => { (disk.free_bytes, disk.denied) = (1 << 20, []) })
     quit(game)
-    expect (read_file("progress.json") else "").contains("cloakroom")
+    expect saved_text().contains("cloakroom")
   })
 }
 
 test "another key withdraws the question, and a second q in a row quits" with scenarios {
   on_machine(() => {
-    game = start("--save saves/progress.json")
+    game = start(save_in_missing_folder)
     press(game, "\r\rllq", question)
     game.type_text(" ")
     expect game.wait_for_exit(1s) is none
@@ -390,7 +410,7 @@ test "another key withdraws the question, and a second q in a row quits" with sc
 test "Ctrl-C, a signal and a closed terminal never ask, and don't wait for an answer"
     with scenarios {
   on_machine(() => {
-    game = start("--save saves/progress.json")
+    game = start(save_in_missing_folder)
     press(game, "\r\rll" + each("", "q", "q ", "q q"), "Not saved")
     code = each(1, 128 + 15)
     if code != 1 {
@@ -407,32 +427,32 @@ test "Ctrl-C, a signal and a closed terminal never ask, and don't wait for an an
 
 test "each q tries to save, without waiting for the next regular save" with scenarios {
   on_machine(() => {
-    game = start("--save saves/progress.json")
+    game = start(save_in_missing_folder)
     (keys, shown) = each(("", "Not saved"), ("q", question))
     game.type_text(win_cloakroom + keys)
     _ = game.wait_for_exit(save_interval / 5)
     expect screen(game).contains(shown)
-    write_file("saves/readme", "")
+    make_missing_folder()
     game.type_text("q")
     expect game.wait_for_exit(save_interval / 5) == 0
-    expect read_file("saves/progress.json") == `{"galleries":{"cloakroom":{"best":2,"moves":""}}}`
+    expect read_file("saves/progress.json") == cloakroom_cleared
   })
 }
 
 test "q doesn't ask if nothing is waiting to be saved" with scenarios {
-  on_machine(() => quit(start("--save saves/progress.json")))
+  on_machine(() => quit(start(save_in_missing_folder)))
 }
 
 test "if a save works while the question is open, it says so, and still takes a key"
     with scenarios {
   on_machine(() => {
-    game = start("--save saves/progress.json")
+    game = start(save_in_missing_folder)
     press(game, "\r\rllq", question)
-    write_file("saves/readme", "")
+    make_missing_folder()
     press(game, "", "Your progress is saved now.")
     game.type_text(" ")
     quit(game)
-    expect read_file("saves/progress.json") == `{"galleries":{"cloakroom":{"moves":">>"}}}`
+    expect read_file("saves/progress.json") == save_at(museum.cloakroom, ">>")
   })
 }
 
@@ -447,9 +467,7 @@ test "my attempt outlasts several hints, with a restart between them" with scena
       game = start()
       game.type_text(keys)
       quit(game)
-      expect (read_file("progress.json") else "").contains(
-        "\"moves\":\"{mine}\",\"other\":\{\"moves\":\"{other}\"}"
-      )
+      expect saved_text().contains("\"moves\":\"{mine}\",\"other\":\{\"moves\":\"{other}\"}")
     }
   })
 }

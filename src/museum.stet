@@ -18,7 +18,7 @@ pub const galleries: List<Gallery> = [
   clock_tower,
 ]
 
-const cloakroom = Gallery {
+pub const cloakroom = Gallery {
   id: "cloakroom",
   title: "The Cloakroom",
   story: story.cloakroom,
@@ -36,7 +36,7 @@ const cloakroom = Gallery {
   solution: moves.literal(">>^^>>/>>>>>>>>>>>>>>>>>"),
 }
 
-const portraits = Gallery {
+pub const portraits = Gallery {
   id: "portraits",
   title: "The Portrait Gallery",
   story: story.portraits,
@@ -58,7 +58,7 @@ const portraits = Gallery {
   solution: moves.literal("..^^^<>^>>>>>>>>>>>>>>/.............>>>>>>>>>>>>>>^>v>v"),
 }
 
-const armor = Gallery {
+pub const armor = Gallery {
   id: "armor",
   title: "The Hall of Armor",
   story: story.armor,
@@ -77,7 +77,7 @@ const armor = Gallery {
   solution: moves.literal(">>vv<<</>>^^^>>>>w<^/>>v...............^>>>>>>>>>>>^^>>vv"),
 }
 
-const gems = Gallery {
+pub const gems = Gallery {
   id: "gems",
   title: "The Gem Room",
   story: story.gems,
@@ -103,7 +103,7 @@ const gems = Gallery {
   solution: moves.literal("^^^............vvvvvv/>>>>..>>.>>..>>>>>>>>>"),
 }
 
-const loading_dock = Gallery {
+pub const loading_dock = Gallery {
   id: "loading_dock",
   title: "The Loading Dock",
   story: story.loading_dock,
@@ -126,7 +126,7 @@ const loading_dock = Gallery {
   solution: moves.literal("^>>>>>v>>>vvv/...>>>>>>^<^>>>>v>>vv>>>>^^^>>vv<<vv>v"),
 }
 
-const tomb = Gallery {
+pub const tomb = Gallery {
   id: "tomb",
   title: "The Egyptian Wing",
   story: story.tomb,
@@ -153,7 +153,7 @@ const tomb = Gallery {
   solution: moves.literal("vv<<>>^^^^>>>/.^^>>>>>>vv>>>>^>>.^vvv>vv"),
 }
 
-const aquarium = Gallery {
+pub const aquarium = Gallery {
   id: "aquarium",
   title: "The Aquarium",
   story: story.aquarium,
@@ -176,7 +176,7 @@ const aquarium = Gallery {
   solution: moves.literal("<^^^>>>>>w...v/<<<...........w...w...w/...........>>>>>>>>>>^>>^^>^"),
 }
 
-const clock_tower = Gallery {
+pub const clock_tower = Gallery {
   id: "clock_tower",
   title: "The Clock Tower",
   story: story.clock_tower,

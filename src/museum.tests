@@ -1,3 +1,4 @@
+import ./fixtures { pick_gallery, pick_opening }
 import ./heist
 import ./security
 import ./solver
@@ -53,8 +54,8 @@ test "devices are on walls, and guards keep to their rounds if they're left alon
 data Detour { gallery: u8, followed: u8, strayed: List<moves.Move> }
 
 fn Detour.play(self) -> (Gallery, heist.Heist) {
-  chosen = galleries[Int(@gallery) % galleries.size]
-  start = chosen.solution.first_items(Int(@followed) * 7 % chosen.solution.size)
+  chosen = pick_gallery(@gallery)
+  start = pick_opening(chosen, @followed)
   (chosen, heist.replay(chosen, start + @strayed))
 }
 

@@ -1,21 +1,19 @@
-import ./fixtures { room }
+import ./fixtures { game_after, room }
 
 const hall = room(["S$E"])
 
-fn attempt_after(written: Str) -> Game { Game(Attempt(hall, moves.literal(written))) }
-
 test "an attempt is resumed where it was left, unless it was won" {
   var progress = Progress()
-  progress.remember(attempt_after("./>"))
-  expect progress.resume(hall) == attempt_after("./>") and progress.best(hall.id) is none
-  progress.remember(attempt_after("./>>"))
-  expect progress.resume(hall) == attempt_after("") and progress.best(hall.id) == 2
+  progress.remember(game_after(hall, "./>"))
+  expect progress.resume(hall) == game_after(hall, "./>") and progress.best(hall.id) is none
+  progress.remember(game_after(hall, "./>>"))
+  expect progress.resume(hall) == game_after(hall, "") and progress.best(hall.id) == 2
 }
 
 test "only a better win replaces the best" {
   var progress = Progress()
   for (written, best) in [("./>>", 2), ("././>>", 2), (".", 2), (">>", 1), ("./>>", 1)] {
-    progress.remember(attempt_after(written))
+    progress.remember(game_after(hall, written))
     expect progress.best(hall.id) == best
   }
 }
@@ -35,12 +33,12 @@ test "an attempt is under way, and resumes, even if kept moves or another take a
 }
 
 test "an attempt with nothing in it isn't under way" {
-  expect not saved_and_loaded(attempt_after("")).is_under_way(hall.id)
+  expect not saved_and_loaded(game_after(hall, "")).is_under_way(hall.id)
 }
 
 test "a save from before there were takes still opens" {
   progress = json.decode_saved<Progress>(`{"galleries":{"test":{"best":3,"moves":"./>"}}}`)
-  expect progress.resume(hall) == attempt_after("./>") and progress.best(hall.id) == 3
+  expect progress.resume(hall) == game_after(hall, "./>") and progress.best(hall.id) == 3
 }
 
 test "moves that were kept for a loop that the gallery no longer has are dropped" {
@@ -53,5 +51,5 @@ test "another take that turns out to win does so when it's swapped in" {
   var game = json.decode_saved<Progress>(written).resume(hall)
   expect game.attempt.heist.status is :playing
   game.swap_takes()
-  expect game == attempt_after(">>")
+  expect game == game_after(hall, ">>")
 }

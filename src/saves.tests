@@ -2,20 +2,21 @@ import sim
 import system { FakeDisk }
 import tasks
 import ./attempt { Attempt }
+import ./gallery { Gallery }
 import ./game { Game }
-import ./museum { galleries }
+import ./museum
 
 with Fs, Disk, FileInfo, FileControl = FakeDisk.new()
 
-fn after_win(index: Size) -> Progress {
+fn after_win(gallery: Gallery) -> Progress {
   var changes = Progress()
-  changes.remember(Game(Attempt(galleries[index], galleries[index].solution)))
+  changes.remember(Game(Attempt(gallery, gallery.solution)))
   changes
 }
 
 const save_file = SaveFile { path: "progress.json" }
-const first_win = after_win(0)
-const second_win = after_win(1)
+const first_win = after_win(museum.cloakroom)
+const second_win = after_win(museum.portraits)
 
 test "whatever fails during a save, a gallery that was cleared stays cleared" {
   save(save_file, first_win, first_win)
@@ -39,7 +40,7 @@ test "a file that's damaged while the game runs isn't written over" {
 
 test "copies of the game that save at the same moment keep one another's wins" {
   var half_played = Progress()
-  half_played.remember(Game(Attempt(galleries[0], [:act(:wait)])))
+  half_played.remember(Game(Attempt(museum.cloakroom, [:act(:wait)])))
   simulate(only: [], () => {
     _ = tasks.map(
       [first_win, second_win, half_played],

@@ -1,7 +1,7 @@
 import json
 import ./attempt { Attempt }
 import ./devices { Laser }
-import ./fixtures { keys_for, room, written_kept }
+import ./fixtures { keys_for, pick_gallery, pick_opening, room, written_kept }
 import ./gallery { Gallery }
 import ./game { Game }
 import ./grid { cell }
@@ -21,22 +21,34 @@ fn render(edit session: ui.Session, edit app: App) -> Text {
   session.render((edit provider) => with ui.View = edit provider { _ = show(edit app) }).text()
 }
 
-fn screen_after(gallery: Gallery, keys: Str, size: (Int, Int) = (80, 24)) -> Text {
+// Returns the program as it enters a gallery with these moves saved. With none, the briefing is
+// open.
+fn entered(gallery: Gallery, made: [moves.Move] = []) -> App {
   var app = App(Progress())
-  app.begin(Game(Attempt(gallery)))
+  app.begin(Game(Attempt(gallery, made)))
+  app
+}
+
+// Returns the same, with any briefing closed.
+fn at_play(gallery: Gallery, made: [moves.Move] = []) -> App {
+  var app = entered(gallery, made)
   app.page = none
+  app
+}
+
+fn screen_after(gallery: Gallery, keys: Str, size: (Int, Int) = (80, 24)) -> Text {
+  var app = at_play(gallery)
   press(edit app, keys, size)
 }
 
 test "the floor plan fills the terminal" {
-  screen = screen_after(museum.galleries[0], "")
+  screen = screen_after(museum.cloakroom, "")
   expect screen.contains("█".repeat(80))
   expect screen.contains(each("The Cloakroom", "11:58:00", "@", "EXIT", "<$$>", "▒AA▒"))
 }
 
 test "a terminal that's too small is told so" {
-  expect screen_after(museum.galleries[0], "", each((79, 24), (80, 16)))
-    .contains("at least 80 by 17")
+  expect screen_after(museum.cloakroom, "", each((79, 24), (80, 16))).contains("at least 80 by 17")
 }
 
 test "each key takes one turn" {
@@ -83,7 +95,7 @@ test "a paradox that's coming is marked on its self's timeline" {
 }
 
 test "guards are drawn with their sight lines" {
-  expect screen_after(museum.galleries[1], " ").contains("·".repeat(20) + "Otto")
+  expect screen_after(museum.portraits, " ").contains("·".repeat(20) + "Otto")
 }
 
 test "the whole museum can be played through from the lobby" {
@@ -115,9 +127,8 @@ test "an attempt is still there after a visit to the lobby" {
 }
 
 test "each solution plays by itself to a win, and leaves the attempt and the progress alone" {
-  var app = App(Progress()), session = ui.Session.new((80, 24))
   gallery = museum.galleries[each(0..museum.galleries.size)]
-  app.begin(Game(Attempt(gallery)))
+  var app = entered(gallery), session = ui.Session.new((80, 24))
   _ = press(edit app, "\rl")
   before = copy app
 
@@ -147,8 +158,8 @@ test "help lists the keys, and a key that's pressed there takes no turn" {
 }
 
 test "the cursor doesn't garble a time on the ruler" {
-  expect screen_after(museum.galleries[0], " ".repeat(9)).contains("11:59╷")
-  expect not screen_after(museum.galleries[0], " ".repeat(11)).contains("11:▼")
+  expect screen_after(museum.cloakroom, " ".repeat(9)).contains("11:59╷")
+  expect not screen_after(museum.cloakroom, " ".repeat(11)).contains("11:▼")
 }
 
 test "you're told if an earlier self has made the prize impossible to steal" {
@@ -190,9 +201,8 @@ test "any keys at any size leave a screen to look at" (
   columns: u8,
   rows: u8,
 ) {
-  var app = App(Progress())
-  gallery = museum.galleries[Int(index) % museum.galleries.size]
-  app.begin(Game(Attempt(gallery, gallery.solution.first_items(Int(index) / 2))))
+  gallery = pick_gallery(index)
+  var app = entered(gallery, gallery.solution.first_items(Int(index) / 2))
   size = (70 + Int(columns) / 2, 15 + Int(rows) / 4)
   for key in keys.first_items(12) {
     expect not press(edit app, every_key[Int(key) % every_key.size], size).is_blank()
@@ -209,7 +219,7 @@ test "the longest paradox is told in full on the smallest screen" {
 
 test "a paradox names the guard who catches an earlier self" {
   // You set off the north camera, and Rudi's way there is past the switch that Self 1 is on.
-  screen = screen_after(museum.galleries[5], "kklll\rkkhhlljj   ")
+  screen = screen_after(museum.tomb, "kklll\rkkhhlljj   ")
   expect screen.contains("PARADOX at 11:57:45 (turn 9): Self 1 is caught by Rudi")
 }
 
@@ -249,9 +259,7 @@ test "after any play, what's waiting to be saved reads back as the attempt or it
   keys: List<u8>,
 ) {
   gallery = room(["kS$E", "a.K."])
-  var app = App(Progress())
-  app.begin(Game(Attempt(gallery)))
-  app.page = none
+  var app = at_play(gallery)
   for key in keys.first_items(12) {
     _ = press(edit app, playing_keys[Int(key) % playing_keys.size])
     shown = app.game else panic("the gallery was left")
@@ -267,7 +275,7 @@ test "after any play, what's waiting to be saved reads back as the attempt or it
 
 test "a win is kept if it's undone or rewound before it's saved" {
   var app = App(Progress())
-  _ = press(edit app, "\r\r" + keys_for(museum.galleries[0].solution) + each("u", "r", "[[r"))
+  _ = press(edit app, "\r\r" + keys_for(museum.cloakroom.solution) + each("u", "r", "[[r"))
   expect app.game?.attempt.heist.status == :playing
   expect app.unsaved.best("cloakroom") == 2 and app.is_open(1)
 }
@@ -308,7 +316,7 @@ test "Tab says that it has stopped at midnight, even in the last loop" {
 
 test "a win that Tab reaches counts like any other" {
   var app = App(Progress())
-  solution = keys_for(museum.galleries[0].solution)
+  solution = keys_for(museum.cloakroom.solution)
   _ = press(edit app, "\r\r" + solution.first_bytes(solution.size - 1) + "[2l")
   expect press(edit app, "\t").contains("history holds")
   expect app.unsaved.best("cloakroom") == 2 and not app.unsaved.is_under_way("cloakroom")
@@ -353,18 +361,17 @@ test "the screen says so while Tab has moves to play, and only then" {
 }
 
 test "the help and the Gem Room's briefing teach taking over, and fit the smallest screen" {
-  help = unwrapped(screen_after(museum.galleries[3], "?", (80, 17)))
+  help = unwrapped(screen_after(museum.gems, "?", (80, 17)))
   expect help.contains(
     each("1 to 4 take over", "Tab play", "x drop", "t swap", "stand still.", "go on")
   )
-  briefing = screen_after(museum.galleries[3], "b", (80, 17))
+  briefing = screen_after(museum.gems, "b", (80, 17))
   expect briefing.contains(each("take over", "Tab", "the ruby bearings.", "go on"))
 }
 
 // Returns the program in a gallery, after these moves have been typed.
-fn playing(index: Size, written: Str) -> App {
-  var app = App(Progress())
-  app.begin(Game(Attempt(museum.galleries[index])))
+fn playing(gallery: Gallery, written: Str) -> App {
+  var app = entered(gallery)
   _ = press(edit app, "\r" + keys_for(moves.literal(written)))
   app
 }
@@ -384,7 +391,7 @@ fn moves_after(edit app: App, keys: Str) -> Text {
 const too_early = "^^^.........vvvvvv/>>>>..>>.>>..>>"
 
 test "an earlier self is retimed, and the later loop is replayed" {
-  var app = playing(3, too_early)
+  var app = playing(museum.gems, too_early)
   expect press(edit app, "").contains("CAUGHT by a laser at 11:58:15 (turn 15)")
   expect place_after(edit app, "{home}]]]]]1") == "loop 1, turn 5, .......vvvvvv/>>>>..>>.>>..>>"
   expect app.game?.attempt.heist.now().selves == [cell(1, 0)]
@@ -396,7 +403,7 @@ test "an earlier self is retimed, and the later loop is replayed" {
 }
 
 test "Tab stops short of the capture, which is still in the other take" {
-  var app = playing(3, too_early)
+  var app = playing(museum.gems, too_early)
   expect place_after(edit app, "{home}]]]]]1\t") == "loop 2, turn 14, />"
   stopped = press(edit app, "")
   expect stopped.contains("a laser would catch you at turn 15")
@@ -406,7 +413,7 @@ test "Tab stops short of the capture, which is still in the other take" {
 }
 
 test "Tab waits for a door that now opens later" {
-  var app = playing(0, ">>^^>>/" + ">".repeat(16))
+  var app = playing(museum.cloakroom, ">>^^>>/" + ">".repeat(16))
   expect place_after(edit app, "{home}1    \t") == "loop 2, turn 7, />>>>>>>>>"
   expect press(edit app, "").contains("door A would be shut at turn 8")
   expect place_after(edit app, "  \t") == "loop 2, turn 9, />>>>>>>>>"
@@ -416,7 +423,7 @@ test "Tab waits for a door that now opens later" {
 }
 
 test "Enter passes over the moves that midnight left kept, and u comes back to them" {
-  var app = playing(0, ">>^^>>/>>>")
+  var app = playing(museum.cloakroom, ">>^^>>/>>>")
   expect place_after(edit app, "{home}1{" ".repeat(20)}\t") == "loop 1, turn 24, >>/>>>"
   expect press(edit app, "").contains("Midnight strikes with 2 moves still kept for this loop")
   expect place_after(edit app, "\r") == "loop 2, turn 0, >>/>>>"
@@ -425,7 +432,7 @@ test "Enter passes over the moves that midnight left kept, and u comes back to t
 }
 
 test "waits are dropped from my own loop" {
-  var app = playing(0, ">>..^^")
+  var app = playing(museum.cloakroom, ">>..^^")
   before = copy app
   for key in ["1", "2", "\t", "x", "t"] {
     _ = press(edit app, key)
@@ -439,7 +446,7 @@ test "waits are dropped from my own loop" {
 }
 
 test "a second takeover mends what the first one broke" {
-  var app = playing(7, ">><^^^<</..>>>>/>")
+  var app = playing(museum.clock_tower, ">><^^^<</..>>>>/>")
   expect place_after(edit app, "{home}1   \t") == "loop 2, turn 3, />>>/>/"
   expect press(edit app, "").contains("the walk at turn 4 would now pick up the key")
   expect place_after(edit app, "{home}]1") == "loop 1, turn 1, ..>><^^^<</..>>>>/>/"
@@ -452,12 +459,12 @@ fn watch_keys(count: Size) -> Text { "v" + "]".repeat(count) }
 
 test "the keys under a solution include Enter, and fit the smallest screen" {
   (keys, space) = each(("v", "pause"), ("v]", "play"))
-  expect unwrapped(screen_after(museum.galleries[7], keys, (80, 17)))
+  expect unwrapped(screen_after(museum.clock_tower, keys, (80, 17)))
     .ends_with("Space {space} ← → step Enter take over Esc back to your attempt")
 }
 
 test "I take over a solution, and go on to a win that counts" {
-  var app = playing(0, ">>..^^")
+  var app = playing(museum.cloakroom, ">>..^^")
   expect place_after(edit app, watch_keys(7) + "\r") == "loop 2, turn 0, /"
   expect moves_after(edit app, "") == ">>^^>>/" and app.progress.best("cloakroom") is none
   before = copy app
@@ -468,7 +475,7 @@ test "I take over a solution, and go on to a win that counts" {
 }
 
 test "a solution that's taken over in its pause before looping back goes no further" {
-  var app = playing(0, ">>..^^"), session = ui.Session.new((80, 24))
+  var app = playing(museum.cloakroom, ">>..^^"), session = ui.Session.new((80, 24))
   session.send_keys("v")
   _ = render(edit session, edit app)
   for _ in 0..6 {
@@ -491,7 +498,7 @@ test "a solution that's taken over in its pause before looping back goes no furt
 }
 
 test "Enter does nothing before a solution's first move, or after its last" {
-  var app = playing(0, ">>..^^")
+  var app = playing(museum.cloakroom, ">>..^^")
   before = copy app
   _ = press(edit app, each("v", watch_keys(2) + "[[", watch_keys(24)))
   watching = copy app
@@ -504,7 +511,7 @@ test "Enter does nothing before a solution's first move, or after its last" {
 }
 
 test "Enter doesn't take over a solution once my own attempt has won" {
-  var app = playing(0, ">>^^>>/" + ">".repeat(17))
+  var app = playing(museum.cloakroom, ">>^^>>/" + ">".repeat(17))
   won = press(edit app, "")
   _ = press(edit app, watch_keys(3))
   watching = copy app
@@ -514,7 +521,7 @@ test "Enter doesn't take over a solution once my own attempt has won" {
 }
 
 test "an earlier self of a solution that I've taken over can be taken over in turn" {
-  var app = playing(7, "")
+  var app = playing(museum.clock_tower, "")
   expect place_after(edit app, watch_keys(80) + "[[[\r") == "loop 4, turn 0, ///"
   expect moves_after(edit app, "2") == ">><^^^<</"
   expect place_after(edit app, "\t") == "loop 3, turn 40, ///"
@@ -522,7 +529,7 @@ test "an earlier self of a solution that I've taken over can be taken over in tu
 
 test "taking over a solution ends the watching, even if both takes already have its moves" {
   mine = each("w", ">>")
-  var app = playing(0, mine)
+  var app = playing(museum.cloakroom, mine)
   for _ in 0..3 {
     expect moves_after(edit app, watch_keys(2) + "\r") == ">>" and app.demo is none
   }
@@ -532,14 +539,12 @@ test "taking over a solution ends the watching, even if both takes already have 
 
 test "a solution that's taken over looks as if I'd typed it, and t brings back any attempt" (
   index: u8,
-  watched: u8,
+  choice: u8,
   mine: List<moves.Move>,
 ) {
-  gallery = museum.galleries[Int(index) % museum.galleries.size]
-  count = 1 + Int(watched) * 7 % (gallery.solution.size - 1)
-  var app = App(Progress())
-  app.begin(Game(Attempt(gallery, mine)))
-  app.page = none
+  gallery = pick_gallery(index)
+  count = pick_opening(gallery, choice, min_moves: 1).size
+  var app = at_play(gallery, mine)
 
   // This leaves most attempts with kept moves, another take and a cursor.
   _ = press(edit app, "[[1]")
@@ -557,7 +562,7 @@ test "a solution that's taken over looks as if I'd typed it, and t brings back a
 }
 
 test "the question before quitting fits the smallest screen, however long the path is" {
-  var app = playing(0, ">>")
+  var app = playing(museum.cloakroom, ">>")
   path = each("folder/", "a long name ", "美術館/").repeat(each(1, 8, 500)) + "progress.json"
   (app.save_error, app.is_confirming_quit) = ("\"{path}\": no such file or folder", true)
   screen = press(edit app, "", (80, 17))
@@ -584,26 +589,26 @@ test "on every screen, any other key withdraws that question and does nothing el
 }
 
 test "asking for a longer hint leaves my own attempt as the other take" {
-  var app = playing(0, ">>..^^")
+  var app = playing(museum.cloakroom, ">>..^^")
   expect moves_after(edit app, "{watch_keys(2)}\r{watch_keys(4)}\r") == ">>^^"
   expect moves_after(edit app, "t") == ">>..^^"
 }
 
 test "a hint is set aside if I've added to it, or have no other take" {
-  var added = playing(0, ">>..^^"), alone = playing(0, ">>")
+  var added = playing(museum.cloakroom, ">>..^^"), alone = playing(museum.cloakroom, ">>")
   expect moves_after(edit added, "{watch_keys(2)}\r {watch_keys(4)}\rt") == ">>."
   expect moves_after(edit alone, "{watch_keys(4)}\rt") == ">>"
 }
 
 test "Backspace undoes whether it's sent as byte 8 or as byte 127, and h still steps west" {
-  var app = playing(0, ">>>")
+  var app = playing(museum.cloakroom, ">>>")
   for (key, expected) in [("\x08", ">>"), ("\x7f", ">"), ("h", "><")] {
     expect moves_after(edit app, key) == expected
   }
 }
 
 test "after any keys, either code for Backspace does just what u does" (keys: List<u8>) {
-  var app = playing(0, ">>/>")
+  var app = playing(museum.cloakroom, ">>/>")
   for key in keys.first_items(6) { _ = press(edit app, every_key[Int(key) % every_key.size]) }
   var with_u = copy app
   screen = press(edit with_u, "u")
