@@ -9,11 +9,21 @@ import server/scenarios {
   HostProcess, becomes_true, main_host, read_file, run_command, start_command, write_file,
 }
 
+// ## Helpers: playing
+
 const win_cloakroom = "\r\rllkkll\r" + "l".repeat(17)
 const reach_portraits = win_cloakroom + "\r\r\r"
 
+const question = "Press q again to quit, and lose what isn't saved."
+
 fn on_machine(settings: [Text] = [], scene: fn()) {
   scenarios.run(main, autostart: false, settings: ["HOME=/home/ada"] + settings, scene: scene)
+}
+
+fn start(arguments: Str = "--save progress.json") -> HostProcess {
+  game = start_command(arguments, has_terminal: true)
+  press(game, "", "break in")
+  game
 }
 
 fn screen(game: HostProcess) -> Text {
@@ -28,12 +38,6 @@ fn press(game: HostProcess, keys: Str, expected: Str) {
   expect becomes_true(2s, () => screen(game).contains(expected))
 }
 
-fn start(arguments: Str = "--save progress.json") -> HostProcess {
-  game = start_command(arguments, has_terminal: true)
-  press(game, "", "break in")
-  game
-}
-
 fn quit(game: HostProcess) {
   game.type_text("q")
   expect game.wait_for_exit(2s) == 0 and has_put_terminal_back(game)
@@ -43,6 +47,8 @@ fn quit(game: HostProcess) {
 fn has_put_terminal_back(game: HostProcess) -> Bool {
   game.terminal_output().contains("\x1b[?1049l")
 }
+
+// ## Helpers: saves
 
 const cloakroom_cleared = `{"galleries":{"cloakroom":{"best":2,"moves":""}}}`
 
@@ -64,69 +70,46 @@ const save_in_missing_folder = "--save saves/progress.json"
 
 fn make_missing_folder() { write_file("saves/readme", "") }
 
-test "a win and a half-played gallery are both there the next time" with scenarios {
-  on_machine(() => {
-    first = start("")
-    press(first, win_cloakroom + "\r\r\r  k", "(turn 3)")
-    quit(first)
-    expect read_file("/home/ada/.local/state/timeloop/progress.json")
-      == `{"galleries":{"cloakroom":{"best":2,"moves":""},"portraits":{"moves":"..^"}}}`
-
-    second = start("")
-    expect screen(second).contains("★ 2 loops")
-    press(second, "\r", "(turn 3)")
+// Removes a file, or a folder with all that's in it.
+fn remove(path: Str) {
+  main_host().edit_disk(disk => {
+    expect disk.files.has(path) or disk.is_folder(path)
+    disk.files.retain((name, _) => not "{name}/".starts_with("{path}/"))
+    disk.folders.retain((name, _) => not "{name}/".starts_with("{path}/"))
   })
 }
 
-test "progress survives Ctrl-C, a signal, and a kill a moment later" with scenarios {
-  on_machine(() => {
-    game = start()
-    press(game, win_cloakroom, "history holds")
-    match each(0..3) {
-      0 => {
-        game.type_text("\x03")
-        expect game.wait_for_exit(2s) == 130
-      }
-      1 => {
-        game.signal(:term)
-        expect game.wait_for_exit(6s) == 128 + 15 and has_put_terminal_back(game)
-      }
-      else => {
-        _ = game.wait_for_exit(1s)
-        game.signal(:kill)
-      }
-    }
+// Returns a game with moves that can't be saved, once for each screen and each reason.
+fn each_stuck_game() -> (HostProcess, Str) {
+  game = start()
+  reason = each("the disk is full", "access is denied", "JSON")
+  match reason {
+    "the disk is full" => main_host().edit_disk(disk => disk.free_bytes = 0)
+    "access is denied" => main_host().edit_disk(disk => disk.denied = ["progress.json"])
+    else => write_file("progress.json", "shopping list")
+  }
 
-    _ = game.wait_for_exit(6s)
-    expect screen(start()).contains("★ 2 loops")
-  })
+  (keys, columns, shown) = each(
+    ("\r\rll", 80, "(turn 2)"),
+    ("\r\rll[", 80, "This was 1 turn ago"),
+    ("\r\rll\x1b", 80, "under way"),
+    ("\r\rll?", 80, "undo a move"),
+    ("\r\rllb", 80, "You have 2 loops"),
+    ("\r\rllv]", 80, "Space play"),
+    (win_cloakroom + "\r", 80, "go on"),
+    ("\r\rll", 79, "(turn 2)"),
+  )
+  press(game, keys, shown)
+  game.resize(columns, 24)
+  (game, reason)
 }
 
-test "a copy of the game that's running doesn't erase another's win" with scenarios {
-  on_machine(() => {
-    (winner, dawdler) = (start(), start())
-    winner.type_text(win_cloakroom + "q")
-    dawdler.type_text("\r\rl")
-    expect winner.wait_for_exit(2s) == 0
-    press(dawdler, "l", "(turn 2)")
-    quit(dawdler)
-    expect read_file("progress.json") == `{"galleries":{"cloakroom":{"best":2,"moves":">>"}}}`
-  })
-}
+// ## Starting
 
-test "a save that fails is shown, and tried again" with scenarios {
+test "it says so if there's no terminal" with scenarios {
   on_machine(() => {
-    game = start()
-    main_host().edit_disk(disk => disk.free_bytes = 0)
-    press(game, win_cloakroom, "Not saved")
-    if each(true, false) {
-      main_host().edit_disk(disk => disk.free_bytes = 1 << 20)
-      expect becomes_true(2s, () => not screen(game).contains("Not saved"))
-      expect saved_text().contains(`"best":2`)
-    } else {
-      game.type_text("qq")
-      expect game.wait_for_exit(2s) == 1
-    }
+    ran = run_command("")
+    expect ran.exit_code == 1 and ran.stderr.contains("can't use the terminal")
   })
 }
 
@@ -137,13 +120,6 @@ test "a file that doesn't hold progress is left alone" with scenarios {
     ran = run_command("--save progress.json")
     expect ran.exit_code == 1 and ran.stderr.contains("can't read the progress in")
     expect read_file("progress.json") == contents
-  })
-}
-
-test "it says so if there's no terminal" with scenarios {
-  on_machine(() => {
-    ran = run_command("")
-    expect ran.exit_code == 1 and ran.stderr.contains("can't use the terminal")
   })
 }
 
@@ -158,58 +134,19 @@ test "saved moves that turn out to win clear their gallery" with scenarios {
   })
 }
 
-test "a win is saved if the input ends just after it" with scenarios {
+// ## Going on the next time
+
+test "a win and a half-played gallery are both there the next time" with scenarios {
   on_machine(() => {
-    game = start()
-    game.type_text(win_cloakroom)
-    game.close_input()
-    expect game.wait_for_exit(6s) == 130
-    expect read_file("progress.json") == cloakroom_cleared
-  })
-}
+    first = start("")
+    press(first, win_cloakroom + "\r\r\r  k", "(turn 3)")
+    quit(first)
+    expect read_file("/home/ada/.local/state/timeloop/progress.json")
+      == `{"galleries":{"cloakroom":{"best":2,"moves":""},"portraits":{"moves":"..^"}}}`
 
-test "a win is saved by the time that it's shown" with scenarios {
-  on_machine(() => {
-    game = start()
-    game.type_text(win_cloakroom)
-
-    // This is well before the next regular save.
-    _ = game.wait_for_exit(save_interval / 5)
-    expect screen(game).contains("history holds")
-    game.signal(:kill)
-    _ = game.wait_for_exit(1s)
-    expect read_file("progress.json") == cloakroom_cleared
-  })
-}
-
-test "a save puts back the wins that the file has lost while the game ran" with scenarios {
-  on_machine(() => {
-    game = start()
-    press(game, reach_portraits, "Steal the minute hand")
-
-    // A sync tool, say, puts back a copy from before the win.
-    write_file("progress.json", save_at(museum.cloakroom, ">"))
-    press(game, " ", "(turn 1)")
-    quit(game)
-    expect screen(start()).contains("★ 2 loops")
-  })
-}
-
-// A win is saved at once, so only other moves show that the game saves on its way out.
-test "moves that are still waiting to be saved survive Ctrl-C and a signal" with scenarios {
-  on_machine(() => {
-    game = start()
-    game.type_text("\r\rlll")
-    _ = game.wait_for_exit(save_interval / 5)
-    expect screen(game).contains("(turn 3)") and read_file("progress.json") is none
-    match each(0..3) {
-      0 => game.type_text("\x03")
-      1 => game.signal(:term)
-      else => game.signal(:hup)
-    }
-
-    _ = game.wait_for_exit(6s)
-    expect read_file("progress.json") == save_at(museum.cloakroom, ">>>")
+    second = start("")
+    expect screen(second).contains("★ 2 loops")
+    press(second, "\r", "(turn 3)")
   })
 }
 
@@ -278,12 +215,114 @@ test "a solution that I've taken over is there the next time, and so is my attem
   })
 }
 
-// Removes a file, or a folder with all that's in it.
-fn remove(path: Str) {
-  main_host().edit_disk(disk => {
-    expect disk.files.has(path) or disk.is_folder(path)
-    disk.files.retain((name, _) => not "{name}/".starts_with("{path}/"))
-    disk.folders.retain((name, _) => not "{name}/".starts_with("{path}/"))
+test "my attempt outlasts several hints, with a restart between them" with scenarios {
+  on_machine(() => {
+    for (keys, mine, other) in [
+      ("\r\rll  kkv]]\r", ">>", ">>..^^"),
+      ("\rv]]]]\rv]]]\r", ">>^", ">>..^^"),
+      ("\rt", ">>..^^", ">>^"),
+      ("\rt", ">>^", ">>..^^"),
+    ] {
+      game = start()
+      game.type_text(keys)
+      quit(game)
+      expect saved_text().contains("\"moves\":\"{mine}\",\"other\":\{\"moves\":\"{other}\"}")
+    }
+  })
+}
+
+// ## Being interrupted
+
+test "a win is saved by the time that it's shown" with scenarios {
+  on_machine(() => {
+    game = start()
+    game.type_text(win_cloakroom)
+
+    // This is well before the next regular save.
+    _ = game.wait_for_exit(save_interval / 5)
+    expect screen(game).contains("history holds")
+    game.signal(:kill)
+    _ = game.wait_for_exit(1s)
+    expect read_file("progress.json") == cloakroom_cleared
+  })
+}
+
+test "a win is saved if the input ends just after it" with scenarios {
+  on_machine(() => {
+    game = start()
+    game.type_text(win_cloakroom)
+    game.close_input()
+    expect game.wait_for_exit(6s) == 130
+    expect read_file("progress.json") == cloakroom_cleared
+  })
+}
+
+test "progress survives Ctrl-C, a signal, and a kill a moment later" with scenarios {
+  on_machine(() => {
+    game = start()
+    press(game, win_cloakroom, "history holds")
+    match each(0..3) {
+      0 => {
+        game.type_text("\x03")
+        expect game.wait_for_exit(2s) == 130
+      }
+      1 => {
+        game.signal(:term)
+        expect game.wait_for_exit(6s) == 128 + 15 and has_put_terminal_back(game)
+      }
+      else => {
+        _ = game.wait_for_exit(1s)
+        game.signal(:kill)
+      }
+    }
+
+    _ = game.wait_for_exit(6s)
+    expect screen(start()).contains("★ 2 loops")
+  })
+}
+
+// A win is saved at once, so only other moves show that the game saves on its way out.
+test "moves that are still waiting to be saved survive Ctrl-C and a signal" with scenarios {
+  on_machine(() => {
+    game = start()
+    game.type_text("\r\rlll")
+    _ = game.wait_for_exit(save_interval / 5)
+    expect screen(game).contains("(turn 3)") and read_file("progress.json") is none
+    match each(0..3) {
+      0 => game.type_text("\x03")
+      1 => game.signal(:term)
+      else => game.signal(:hup)
+    }
+
+    _ = game.wait_for_exit(6s)
+    expect read_file("progress.json") == save_at(museum.cloakroom, ">>>")
+  })
+}
+
+// ## A save that's changed or removed during play
+
+test "a copy of the game that's running doesn't erase another's win" with scenarios {
+  on_machine(() => {
+    (winner, dawdler) = (start(), start())
+    winner.type_text(win_cloakroom + "q")
+    dawdler.type_text("\r\rl")
+    expect winner.wait_for_exit(2s) == 0
+    press(dawdler, "l", "(turn 2)")
+    quit(dawdler)
+    expect read_file("progress.json") == `{"galleries":{"cloakroom":{"best":2,"moves":">>"}}}`
+  })
+}
+
+test "a save puts back the wins that the file has lost while the game ran" with scenarios {
+  on_machine(() => {
+    game = start()
+    press(game, reach_portraits, "Steal the minute hand")
+
+    // A sync tool, say, puts back a copy from before the win.
+    write_file("progress.json", save_at(museum.cloakroom, ">"))
+    press(game, " ", "(turn 1)")
+    quit(game)
+    expect screen(start()).contains("★ 2 loops")
   })
 }
 
@@ -325,6 +364,24 @@ test "however much of the usual path is removed, the next save puts it back" wit
   })
 }
 
+// ## A save that fails
+
+test "a save that fails is shown, and tried again" with scenarios {
+  on_machine(() => {
+    game = start()
+    main_host().edit_disk(disk => disk.free_bytes = 0)
+    press(game, win_cloakroom, "Not saved")
+    if each(true, false) {
+      main_host().edit_disk(disk => disk.free_bytes = 1 << 20)
+      expect becomes_true(2s, () => not screen(game).contains("Not saved"))
+      expect saved_text().contains(`"best":2`)
+    } else {
+      game.type_text("qq")
+      expect game.wait_for_exit(2s) == 1
+    }
+  })
+}
+
 test "a folder that --save names is never made, even if it's the usual one" with scenarios {
   folder = each("saves", "/home/ada/.local/state/timeloop")
   was_there = each(true, false)
@@ -339,7 +396,33 @@ test "a folder that --save names is never made, even if it's the usual one" with
   })
 }
 
-const question = "Press q again to quit, and lose what isn't saved."
+// ## Quitting
+
+test "q doesn't ask if nothing is waiting to be saved" with scenarios {
+  on_machine(() => quit(start(save_in_missing_folder)))
+}
+
+test "q quits if it's typed just behind a key that opens or closes a page" with scenarios {
+  on_machine(() => {
+    game = start()
+    game.type_text(each("\r", "\r\r", "\r\rl?", "\r\rl?\r") + "q")
+    expect game.wait_for_exit(2s) == 0
+  })
+}
+
+test "each q tries to save, without waiting for the next regular save" with scenarios {
+  on_machine(() => {
+    game = start(save_in_missing_folder)
+    (keys, shown) = each(("", "Not saved"), ("q", question))
+    game.type_text(win_cloakroom + keys)
+    _ = game.wait_for_exit(save_interval / 5)
+    expect screen(game).contains(shown)
+    make_missing_folder()
+    game.type_text("q")
+    expect game.wait_for_exit(save_interval / 5) == 0
+    expect read_file("saves/progress.json") == cloakroom_cleared
+  })
+}
 
 test "q asks before it loses a win, so that I can make the missing folder" with scenarios {
   on_machine(() => {
@@ -349,31 +432,6 @@ test "q asks before it loses a win, so that I can make the missing folder" with 
     quit(game)
     expect screen(start(save_in_missing_folder)).contains("★ 2 loops")
   })
-}
-
-// Returns a game with moves that can't be saved, once for each screen and each reason.
-fn each_stuck_game() -> (HostProcess, Str) {
-  game = start()
-  reason = each("the disk is full", "access is denied", "JSON")
-  match reason {
-    "the disk is full" => main_host().edit_disk(disk => disk.free_bytes = 0)
-    "access is denied" => main_host().edit_disk(disk => disk.denied = ["progress.json"])
-    else => write_file("progress.json", "shopping list")
-  }
-
-  (keys, columns, shown) = each(
-    ("\r\rll", 80, "(turn 2)"),
-    ("\r\rll[", 80, "This was 1 turn ago"),
-    ("\r\rll\x1b", 80, "under way"),
-    ("\r\rll?", 80, "undo a move"),
-    ("\r\rllb", 80, "You have 2 loops"),
-    ("\r\rllv]", 80, "Space play"),
-    (win_cloakroom + "\r", 80, "go on"),
-    ("\r\rll", 79, "(turn 2)"),
-  )
-  press(game, keys, shown)
-  game.resize(columns, 24)
-  (game, reason)
 }
 
 test "on every screen, and whatever stops a save, one q loses nothing" with scenarios {
@@ -407,6 +465,19 @@ test "another key withdraws the question, and a second q in a row quits" with sc
   })
 }
 
+test "if a save works while the question is open, it says so, and still takes a key"
+    with scenarios {
+  on_machine(() => {
+    game = start(save_in_missing_folder)
+    press(game, "\r\rllq", question)
+    make_missing_folder()
+    press(game, "", "Your progress is saved now.")
+    game.type_text(" ")
+    quit(game)
+    expect read_file("saves/progress.json") == save_at(museum.cloakroom, ">>")
+  })
+}
+
 test "Ctrl-C, a signal and a closed terminal never ask, and don't wait for an answer"
     with scenarios {
   on_machine(() => {
@@ -422,60 +493,5 @@ test "Ctrl-C, a signal and a closed terminal never ask, and don't wait for an an
     }
 
     expect game.wait_for_exit(1s) == code and screen(game).contains("can't save your progress")
-  })
-}
-
-test "each q tries to save, without waiting for the next regular save" with scenarios {
-  on_machine(() => {
-    game = start(save_in_missing_folder)
-    (keys, shown) = each(("", "Not saved"), ("q", question))
-    game.type_text(win_cloakroom + keys)
-    _ = game.wait_for_exit(save_interval / 5)
-    expect screen(game).contains(shown)
-    make_missing_folder()
-    game.type_text("q")
-    expect game.wait_for_exit(save_interval / 5) == 0
-    expect read_file("saves/progress.json") == cloakroom_cleared
-  })
-}
-
-test "q doesn't ask if nothing is waiting to be saved" with scenarios {
-  on_machine(() => quit(start(save_in_missing_folder)))
-}
-
-test "if a save works while the question is open, it says so, and still takes a key"
-    with scenarios {
-  on_machine(() => {
-    game = start(save_in_missing_folder)
-    press(game, "\r\rllq", question)
-    make_missing_folder()
-    press(game, "", "Your progress is saved now.")
-    game.type_text(" ")
-    quit(game)
-    expect read_file("saves/progress.json") == save_at(museum.cloakroom, ">>")
-  })
-}
-
-test "my attempt outlasts several hints, with a restart between them" with scenarios {
-  on_machine(() => {
-    for (keys, mine, other) in [
-      ("\r\rll  kkv]]\r", ">>", ">>..^^"),
-      ("\rv]]]]\rv]]]\r", ">>^", ">>..^^"),
-      ("\rt", ">>..^^", ">>^"),
-      ("\rt", ">>^", ">>..^^"),
-    ] {
-      game = start()
-      game.type_text(keys)
-      quit(game)
-      expect saved_text().contains("\"moves\":\"{mine}\",\"other\":\{\"moves\":\"{other}\"}")
-    }
-  })
-}
-
-test "q quits if it's typed just behind a key that opens or closes a page" with scenarios {
-  on_machine(() => {
-    game = start()
-    game.type_text(each("\r", "\r\r", "\r\rl?", "\r\rl?\r") + "q")
-    expect game.wait_for_exit(2s) == 0
   })
 }
