@@ -1,9 +1,5 @@
 # Notes
 
-## Open questions
-- Should `q` put the wins back if the save was removed and I've made no move since? Nothing is
-  waiting then, so it quits without writing, as was asked, and the next start is a fresh one.
-
 ## Rules that must always hold
 1. The same moves always play out the same way.
 2. My earlier selves do exactly what they did before, or the attempt ends in a paradox.
@@ -30,6 +26,9 @@
 A turn:
 - A turn is five seconds. The selves act, earliest first and you last. Then the guards move, the
   doors follow their switches, and anyone in a guard's sight or a beam is caught.
+- The guards move one after another, in the order that their gallery lists them: Otto and then Nell
+  in the Portrait Gallery, Rudi and then Nell in the Egyptian Wing, Moss, Bram and then Ines in the
+  Aquarium, and Otto and then Rudi in the Clock Tower. Each goes by what the earlier ones just did.
 - An earlier self that's held up gets another try after the others have acted.
 - A step that's blocked still takes its turn, and is replayed as a wait.
 - Selves pass through one another, and so do guards. Stepping onto a guard gets you caught.

@@ -12,7 +12,8 @@ There are eight galleries, with guards, lasers, crates and cameras.
 It needs a terminal of at least 80 by 17, and looks best from 80 by 24 up. Progress is saved as you
 play, in `$XDG_STATE_HOME/timeloop` or else `~/.local/state/timeloop`, unless you pass `--save`.
 If `q` finds progress that it can't save, it says why and asks first. Another `q` tries once more
-and quits either way, and any other key goes back. Ctrl-C never asks.
+and quits either way, and any other key goes back. Ctrl-C never asks. If you remove the save and
+quit with no move since, nothing is written, and you start afresh.
 
 | Key | What it does |
 |-|-|
