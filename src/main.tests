@@ -6,7 +6,8 @@ import ./gallery { Gallery }
 import ./moves
 import ./museum
 import server/scenarios {
-  HostProcess, becomes_true, main_host, read_file, run_command, start_command, write_file,
+  CommandResult, HostProcess, becomes_true, main_host, read_file, run_command, start_command,
+  write_file,
 }
 
 // ## Helpers: playing
@@ -49,6 +50,9 @@ fn has_put_terminal_back(game: HostProcess) -> Bool {
 }
 
 // ## Helpers: saves
+
+const usual_folder = "/home/ada/.local/state/timeloop"
+const usual_save = usual_folder + "/progress.json"
 
 const cloakroom_cleared = `{"galleries":{"cloakroom":{"best":2,"moves":""}}}`
 
@@ -113,6 +117,18 @@ test "it says so if there's no terminal" with scenarios {
   })
 }
 
+test "with no home folder, it needs --save" with scenarios {
+  scenarios.run(main, autostart: false, settings: [], scene: () => {
+    expect run_command("") == CommandResult {
+      exit_code: 1,
+      stderr: "timeloop: there's nowhere to keep progress: HOME: it isn't set, so choose a file "
+        + "with --save\n",
+    }
+
+    quit(start("--save progress.json"))
+  })
+}
+
 test "a file that doesn't hold progress is left alone" with scenarios {
   contents = each("", "shopping list", `{"milk":1}`, save_at(museum.cloakroom, "?"))
   on_machine(() => {
@@ -141,7 +157,7 @@ test "a win and a half-played gallery are both there the next time" with scenari
     first = start("")
     press(first, win_cloakroom + "\r\r\r  k", "(turn 3)")
     quit(first)
-    expect read_file("/home/ada/.local/state/timeloop/progress.json")
+    expect read_file(usual_save)
       == `{"galleries":{"cloakroom":{"best":2,"moves":""},"portraits":{"moves":"..^"}}}`
 
     second = start("")
@@ -330,7 +346,7 @@ test "both wins are saved if the usual folder is removed between them" with scen
   on_machine(() => {
     game = start("")
     press(game, reach_portraits, "Steal the minute hand")
-    remove("/home/ada/.local/state/timeloop")
+    remove(usual_folder)
     press(game, keys_for(museum.portraits.solution), "history holds")
     expect not screen(game).contains("Not saved")
     quit(game)
@@ -364,6 +380,21 @@ test "however much of the usual path is removed, the next save puts it back" wit
   })
 }
 
+test "if I remove the save and quit with no move since, I start afresh" with scenarios {
+  on_machine(() => {
+    game = start("")
+    press(game, win_cloakroom, "history holds")
+    remove(usual_save)
+    quit(game)
+    main_host().edit_disk(disk => {
+      expect disk.is_folder(usual_folder)
+      expect not disk.files.any((name, _) => name.starts_with(usual_folder))
+    })
+
+    expect not screen(start("")).contains("★")
+  })
+}
+
 // ## A save that fails
 
 test "a save that fails is shown, and tried again" with scenarios {
@@ -383,7 +414,7 @@ test "a save that fails is shown, and tried again" with scenarios {
 }
 
 test "a folder that --save names is never made, even if it's the usual one" with scenarios {
-  folder = each("saves", "/home/ada/.local/state/timeloop")
+  folder = each("saves", usual_folder)
   was_there = each(true, false)
   on_machine(() => {
     if was_there { write_file("{folder}/progress.json", `{"galleries":{}}`) }

@@ -12,6 +12,9 @@ import ./progress { Progress }
 // ## Helpers: keys
 
 const home = "\x1b[H"
+const end = "\x1b[F"
+const right = "\x1b[C"
+const left = "\x1b[D"
 
 const every_key = [
   "h",
@@ -27,8 +30,8 @@ const every_key = [
   "]",
   "\{",
   "}",
-  "\x1b[H",
-  "\x1b[F",
+  home,
+  end,
   "v",
   "?",
   "b",
@@ -221,7 +224,7 @@ test "the help and the Gem Room's briefing teach taking over, and fit the smalle
 // ## Moves and their messages
 
 test "each key takes one turn" {
-  expect screen_after(room(["S."]), "\x1b[C\x1b[Dl .").contains("11:58:25 (turn 5)")
+  expect screen_after(room(["S."]), "{right}{left}l .").contains("11:58:25 (turn 5)")
   expect screen_after(room(["SA"]), "l").contains("You lose a turn, because door A is shut")
 }
 
@@ -233,6 +236,35 @@ test "you're told if an earlier self has made the prize impossible to steal" {
   expect screen_after(room(["S$.E"]), "l\r").contains("Self 1 takes the prize and never gets out")
 }
 
+test "a whistle's message says who's coming, or that nobody is" {
+  expect screen_after(museum.cloakroom, "w").contains("A whistle echoes, and nobody hears it.")
+  var app = playing(museum.armor, ">>^^^>>>>w")
+  expect press(edit app, "").contains("A whistle! Bram will come to look.")
+}
+
+test "a switch's message suggests looping back, and the next loop's says what will happen" {
+  var app = playing(museum.cloakroom, "w>>^^>>")
+  expect press(edit app, "")
+    .contains("Switch A is down. Press Enter to stay here until midnight, and loop back.")
+  expect place_after(edit app, "\r") == "loop 2, turn 0, /"
+  expect press(edit app, "")
+    .contains("The watch spins back. Self 1 is about to do all that you just did.")
+}
+
+test "the key's message says what it's for" {
+  var app = playing(museum.portraits, "..^^^<")
+  expect press(edit app, "").contains("You pocket the key. Walk into the locked door to open it.")
+}
+
+test "a camera's message says that it calls the guards, and End shows who will catch me" {
+  var app = playing(museum.tomb, "vv<<")
+  expect press(edit app, "")
+    .contains("A camera sees someone, and radios every guard to come and look.")
+  screen = press(edit app, keys_for(moves.literal(">>^^^^<<>>>>>")) + end)
+  expect screen.contains("(turn 21)")
+  expect screen.contains("If you stand still, Rudi catches you here.")
+}
+
 // ## Scrubbing and undoing
 
 test "scrubbing shows the past and the future" {
@@ -242,6 +274,15 @@ test "scrubbing shows the past and the future" {
   expect screen_after(gallery, "ll[").contains(each("o─┬┐", "(turn 1)", "This was 1 turn ago"))
   expect screen_after(gallery, "ll\r]]").contains(each("/1┐\\", "(turn 2)", "if you stand still"))
   expect screen_after(gallery, "ll[r") == screen_after(gallery, "l")
+}
+
+test "the braces scrub six turns, and Esc returns to the present and then to the lobby" {
+  var app = playing(museum.cloakroom, "........")
+  for (key, turn) in [("\{", 2), ("\{", 0), ("}", 6), ("}", 12), ("\x1b", 8)] {
+    expect press(edit app, key).contains("(turn {turn})")
+  }
+
+  expect press(edit app, "\x1b").contains("break in") and app.game is none
 }
 
 test "Backspace undoes whether it's sent as byte 8 or as byte 127, and h still steps west" {
@@ -363,7 +404,7 @@ test "kept moves are on my row after the present and on the later rows, and not 
   expect screen.count("Spare") == 2
 
   // Nor are they in the forecast, in which the key is still on its stand.
-  expect screen_after(gallery, "ll h\r \rwl{home}]1\x1b[F").contains("o─┬┐")
+  expect screen_after(gallery, "ll h\r \rwl{home}]1{end}").contains("o─┬┐")
 }
 
 test "kept moves are drawn as far as midnight" {
@@ -463,6 +504,27 @@ test "a solution can be paused and stepped through" {
   _ = render(edit session, edit app)
   session.advance(10s)
   expect render(edit session, edit app).contains("(turn 2)")
+}
+
+test "Space pauses a solution and plays it on, the arrows step, and v returns to my attempt" {
+  var app = playing(museum.cloakroom, ">>..^^"), session = ui.Session.new((80, 24))
+  mine = press(edit app, "")
+  session.send_keys("v ")
+  _ = render(edit session, edit app)
+  session.advance(1s)
+  expect render(edit session, edit app).contains("(turn 0)")
+  session.send_keys(right.repeat(3) + left)
+  expect render(edit session, edit app).contains("(turn 2)")
+
+  session.send_keys(" ")
+  _ = render(edit session, edit app)
+  for _ in museum.cloakroom.solution {
+    session.advance(2s)
+    _ = render(edit session, edit app)
+  }
+
+  expect render(edit session, edit app).contains("That's one way to do it. Now it's your turn.")
+  expect press(edit app, "v") == mine and mine.contains("(turn 6)")
 }
 
 test "the keys under a solution include Enter, and fit the smallest screen" {
