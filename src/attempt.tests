@@ -1,24 +1,26 @@
 import ./devices { Laser }
-import ./fixtures { room, written_kept }
+import ./fixtures { attempt_after, room, written_kept }
 import ./grid { cell }
 import ./turns { Paradox }
 
-fn attempt_after(written: Str) -> Attempt { Attempt(room(["kS$E"]), moves.literal(written)) }
+const hall = room(["kS$E"])
 
 fn rewound(written: Str, turn: Size) -> Text {
-  var attempt = attempt_after(written)
+  var attempt = attempt_after(hall, written)
   attempt.rewind_to(turn)
   moves.format(attempt.moves)
 }
 
-test "a move after the end isn't kept" { expect attempt_after(">>.</") == attempt_after(">>") }
+test "a move after the end isn't kept" {
+  expect attempt_after(hall, ">>.</") == attempt_after(hall, ">>")
+}
 
 test "undo leaves a paradox, and goes back through a loop" {
-  var attempt = attempt_after(".</<.")
+  var attempt = attempt_after(hall, ".</<.")
   expect attempt.heist.status is :paradox(_)
   for expected in [".</<", ".</", ".<", ".", "", ""] {
     attempt.undo()
-    expect attempt == attempt_after(expected)
+    expect attempt == attempt_after(hall, expected)
   }
 }
 
@@ -46,7 +48,7 @@ test "rewinding gives the world that the timeline showed" (moves: List<Move>, tu
 fn written(attempt: Attempt) -> Text { "{moves.format(attempt.moves)} | {written_kept(attempt)}" }
 
 fn taken_over(made: Str, who: Who, turn: Size) -> Text {
-  var attempt = attempt_after(made)
+  var attempt = attempt_after(hall, made)
   attempt.take_over(who, turn)
   written(attempt)
 }
@@ -67,19 +69,19 @@ test taken_over {
 }
 
 test "a loop can be taken over at midnight" {
-  var attempt = attempt_after("</w")
+  var attempt = attempt_after(hall, "</w")
   attempt.take_over(0, 24)
   expect attempt.heist.status is :midnight and written_kept(attempt) == "/w//"
 }
 
 test "moves are kept as the deeds that they were" {
-  var attempt = Attempt(room(["Skx."]), moves.literal(">></"))
+  var attempt = attempt_after(room(["Skx."]), ">></")
   attempt.take_over(0, 0)
   expect attempt.kept[0] == [Deed.pick_up(:east, :key), :push(:east), :walk(:west)]
 }
 
 test "moves, Enter, undo and rewinding leave the kept moves alone" {
-  var attempt = attempt_after("<>/w")
+  var attempt = attempt_after(hall, "<>/w")
   attempt.take_over(0, 0)
   for move in moves.literal("<./.") { attempt.play(move) }
   expect written(attempt) == "<./. | <>/w//"
@@ -89,7 +91,7 @@ test "moves, Enter, undo and rewinding leave the kept moves alone" {
 }
 
 test "in a second takeover, my loop's kept moves follow its deeds, and later loops keep theirs" {
-  var attempt = attempt_after("<>/w/.w")
+  var attempt = attempt_after(hall, "<>/w/.w")
   attempt.take_over(0, 0)
   for move in moves.literal(".w/..") { attempt.play(move) }
 
@@ -101,7 +103,7 @@ test "in a second takeover, my loop's kept moves follow its deeds, and later loo
 
 // Takes over the first loop at its start, makes the `inserted` moves, and presses Tab.
 fn retimed(gallery: Gallery, made: Str, inserted: Str) -> (Text, Stop?) {
-  var attempt = Attempt(gallery, moves.literal(made))
+  var attempt = attempt_after(gallery, made)
   attempt.take_over(0, 0)
   for move in moves.literal(inserted) { attempt.play(move) }
   stop = attempt.play_kept()
@@ -158,7 +160,7 @@ test "Tab does nothing once the attempt has ended" {
 }
 
 test "dropping takes this loop's next kept move, and no other loop's" {
-  var attempt = attempt_after(".w/w")
+  var attempt = attempt_after(hall, ".w/w")
   attempt.take_over(0, 0)
   for expected in [" | w/w//", " | /w//", " | /w//"] {
     attempt.drop_kept()

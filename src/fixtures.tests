@@ -28,9 +28,11 @@ pub fn after(gallery: Gallery, written: Str) -> Heist {
   heist.replay(gallery, moves.literal(written))
 }
 
-pub fn game_after(gallery: Gallery, written: Str) -> Game {
-  Game(Attempt(gallery, moves.literal(written)))
+pub fn attempt_after(gallery: Gallery, written: Str) -> Attempt {
+  Attempt(gallery, moves.literal(written))
 }
+
+pub fn game_after(gallery: Gallery, written: Str) -> Game { Game(attempt_after(gallery, written)) }
 
 // Returns the gallery that a generated number stands for.
 pub fn pick_gallery(choice: u8) -> Gallery { museum.galleries[Int(choice) % museum.galleries.size] }

@@ -1,6 +1,6 @@
 import ./deeds { Deed }
 import ./devices { Laser }
-import ./fixtures { game_after, pick_gallery, pick_opening, room, written_kept }
+import ./fixtures { attempt_after, game_after, pick_gallery, pick_opening, room, written_kept }
 import ./gallery { Gallery }
 import ./grid { cell }
 import ./museum
@@ -50,7 +50,7 @@ test "a takeover is at the turn on the screen, and sets the attempt aside" {
   game.scrub(turns)
   game.take_over(0)
   expect moves.format(game.attempt.moves) == expected and game.cursor is none
-  expect game.other == game_after(corridor, "....>/..").attempt
+  expect game.other == attempt_after(corridor, "....>/..")
 }
 
 test "my own loop's number needs a cursor in the past, and a later loop's does nothing" {
@@ -108,7 +108,7 @@ test "a solution's moves become mine, and my attempt is set aside with its kept 
   game.scrub(each(-1, 0, 1))
   watched = each(">", "..w/", "./>")
   game.take_over_solution(moves.literal(watched))
-  expect game == Game(game_after(corridor, watched).attempt, mine)
+  expect game == Game(attempt_after(corridor, watched), mine)
 }
 
 test "only the solution's opening moves, with nothing kept, leave the other take alone" {
@@ -122,7 +122,7 @@ test "only the solution's opening moves, with nothing kept, leave the other take
   )
   kept: List<List<Deed>> = each([[], []], [[Deed.whistle], []], [[], [Deed.whistle]])
   mine = Attempt(museum.cloakroom, moves.literal(written), kept)
-  other = Attempt(museum.cloakroom, moves.literal("w"))
+  other = attempt_after(museum.cloakroom, "w")
   var game = Game(mine, other)
   game.take_over_solution(moves.literal(">>^"))
   expect game.other == if is_opening and kept == [[], []] { other } else { mine }
