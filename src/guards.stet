@@ -20,9 +20,9 @@ pub data Guard {
   errand: Errand = :on_round,
 }
 
-// Returns the guard as they are after one more turn. `fleeting` is what `fleeting_doors` gave
-// before any guard moved in this turn.
-pub fn moved(plan: Plan, world: World, fleeting: [Cell], round: Round, guard: Guard) -> Guard {
+// Returns the guard as they are after one more turn. On an errand, they don't set off for a door in
+// `avoided`.
+pub fn moved(plan: Plan, world: World, avoided: [Cell], round: Round, guard: Guard) -> Guard {
   claim truth.is_guard_move(plan, world, round, guard, result)
   claim truth.keeps_course(guard.errand, result.errand)
 
@@ -33,7 +33,7 @@ pub fn moved(plan: Plan, world: World, fleeting: [Cell], round: Round, guard: Gu
 
   match guard.errand {
     :on_round => next_beat(plan, world, round, guard)
-    :heading_for(noise) => match first_step(plan, world, fleeting, pose.at, noise) {
+    :heading_for(noise) => match first_step(plan, world, avoided, pose.at, noise) {
       some(direction) => Guard { ..guard, pose: pose.step(direction) }
       none => search(guard, search_turns)
     }
@@ -41,7 +41,7 @@ pub fn moved(plan: Plan, world: World, fleeting: [Cell], round: Round, guard: Gu
     :returning => {
       post = round.poses[guard.beat]
       if pose.at == post.at { return Guard { pose: post, beat: guard.beat } }
-      direction = first_step(plan, world, fleeting, pose.at, post.at) else return guard
+      direction = first_step(plan, world, avoided, pose.at, post.at) else return guard
       Guard { ..guard, pose: pose.step(direction) }
     }
   }
@@ -86,10 +86,11 @@ fn search(guard: Guard, turns_left: Int) -> Guard {
 
 // Returns the first step of a shortest walk to `goal`, or if there's no way there, to the nearest
 // cell that can be reached. Returns none if that's `from`. Ties go north, east, south, west.
+// The walk enters a cell in `avoided` only as its first step.
 fn first_step(
   floor_plan: Plan,
   world: World,
-  fleeting: [Cell],
+  avoided: [Cell],
   from: Cell,
   goal: Cell,
 ) -> Direction? {
@@ -109,7 +110,7 @@ fn first_step(
     for direction in Direction.all {
       next = at.next(direction)
       if not world.is_clear(floor_plan, next) or is_seen[plan.index(next)] { continue }
-      if at != from and is_held_in_passing(floor_plan, world, fleeting, next) { continue }
+      if at != from and avoided.has(next) { continue }
       is_seen[plan.index(next)] = true
       frontier.push_back((next, first else direction))
     }
@@ -117,25 +118,6 @@ fn first_step(
 
   best
 }
-
-// Returns whether this is a door that only guards who are walking an errand hold open. A guard who
-// set off for it from afar would find it shut, and might go to and fro over its switch all night.
-fn is_held_in_passing(floor_plan: Plan, world: World, fleeting: [Cell], at: Cell) -> Bool {
-  :door(circuit) = floor_plan.tile(at) else return false
-  staying = world.guards.filter(guard => not guard.is_passing())
-  later = World { ..world, guards: staying }
-  (fleeting.has(at) or world.is_pressed(floor_plan, circuit))
-    and not (later.is_pressed(floor_plan, circuit) or later.is_occupied(at))
-}
-
-// Returns the doors that are open only in passing. Guards move one after another, so by the time
-// that a later one looks, an earlier one may have stepped off the switch.
-pub fn fleeting_doors(floor_plan: Plan, world: World) -> List<Cell> {
-  if not world.guards.any(guard => guard.is_passing()) { return [] }
-  world.open_doors.filter(at => is_held_in_passing(floor_plan, world, [], at))
-}
-
-fn Guard.is_passing(self) -> Bool { @errand is :heading_for(_) | :returning }
 
 spec fn can_step(floor_plan: Plan, world: World, from: Cell, direction: Direction) -> Bool {
   every to: Cell {

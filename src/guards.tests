@@ -243,6 +243,15 @@ test "a guard who stops on a switch to search isn't crossing it" {
   expect guards_after(gallery, world)[1].pose.at == horseshoe[1]
 }
 
+test "a guard who moves first doesn't know that a later one is about to stop on the switch" {
+  gallery = horseshoe_with(switch: 1, door: 3, posts: [0, 1])
+  var world = World(gallery, 1)
+  world.guards[0].errand = :heading_for(horseshoe[6])
+  world.guards[1].errand = :heading_for(horseshoe[1])
+  world.move_doors(gallery.plan)
+  expect guards_after(gallery, world)[0].pose.at == horseshoe[0]
+}
+
 test "a guard on an errand goes through a door that's held for them, or is a step from its switch" {
   expect columns(guarded(["aS.A.."], 5, "E"), "<w...").last() == 2
   expect columns(guarded(["S.Aa."], 4, "E"), "w...").last() == 1

@@ -3,6 +3,7 @@ import ./deeds { Action, Deed, Obstacle }
 import ./gallery { Gallery }
 import ./grid { Cell }
 import ./guards
+import ./passing
 import ./plan { Plan }
 import ./security { Catcher }
 import ./truth { Act, Course }
@@ -172,9 +173,13 @@ fn move_guards(gallery: Gallery, edit world: World) {
       and truth.keeps_course(before.errand, after.errand)
   }
 
-  fleeting = guards.fleeting_doors(gallery.plan, world)
+  in_passing = passing.doors(gallery.plan, world)
+
+  // The guards move one after another, so each sees what the earlier ones have just done.
   for index, round in gallery.guards {
-    world.guards[index] = guards.moved(gallery.plan, world, fleeting, round, world.guards[index])
+    guard = world.guards[index]
+    avoided = passing.doors_to_avoid(gallery.plan, world, guard, in_passing)
+    world.guards[index] = guards.moved(gallery.plan, world, avoided, round, guard)
   }
 }
 
