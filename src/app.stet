@@ -13,9 +13,9 @@ pub type App {
   // The records that have changed since the last save.
   pub readonly unsaved: Progress = Progress(),
   // Why the last save failed, if it did.
-  pub save_error: Text? = none,
+  pub readonly save_error: Text? = none,
   // The player has been asked whether to quit without saving, and hasn't answered.
-  pub is_confirming_quit: Bool = false,
+  pub readonly is_confirming_quit: Bool = false,
   // The gallery that's selected in the lobby, or is being played.
   pub readonly selected: Size,
   // This is none in the lobby.
@@ -145,3 +145,14 @@ fn record(edit whole: Progress, edit unsaved: Progress, game: Game) {
 }
 
 pub fn App.mark_saved(edit self) { (@unsaved, @save_error) = (Progress(), none) }
+
+pub fn App.mark_save_failed(edit self, reason: Str) { @save_error = reason }
+
+// Asks whether to quit without saving. The question shows the save's error as its reason.
+pub fn App.open_quit_question(edit self) {
+  proved require @save_error is not none
+
+  @is_confirming_quit = true
+}
+
+pub fn App.withdraw_quit_question(edit self) { @is_confirming_quit = false }

@@ -58,3 +58,33 @@ pub fn keys_for(solution: [moves.Move]) -> Text {
   written = moves.format(solution)
   written.replace("<", "h").replace("v", "j").replace("^", "k").replace(">", "l").replace("/", "\r")
 }
+
+// A key for each thing that can be done in a gallery, except quitting.
+pub const every_key = [
+  "h",
+  "j",
+  "k",
+  "l",
+  " ",
+  "w",
+  "\r",
+  "u",
+  "r",
+  "[",
+  "]",
+  "\{",
+  "}",
+  "\x1b[H",
+  "\x1b[F",
+  "v",
+  "?",
+  "b",
+  "1",
+  "2",
+  "3",
+  "4",
+  "\t",
+  "x",
+  "t",
+  "\x1b",
+]

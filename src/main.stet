@@ -7,6 +7,7 @@ import screen_io { ScreenIo }
 import terminal
 import extra/term_ui as ui
 import ./app { App }
+import ./quit_keys
 import ./saves { SaveFile }
 import ./view
 
@@ -27,8 +28,10 @@ const save_interval = 250ms
 claim never uses files except [files.read, saves.locate, saves.save]
 claim never uses App.mark_saved except [save_changes]
 
-// No screen can quit without trying to save.
+// No screen can quit without trying to save, or open or close the question before quitting.
 claim never uses ui.quit except [quit_or_ask]
+claim never uses App.open_quit_question except [quit_or_ask]
+claim never uses App.withdraw_quit_question except [handle_quitting]
 
 fn save_changes(file: SaveFile, edit app: App) {
   claim before App.mark_saved(marked) {
@@ -45,7 +48,7 @@ fn save_changes(file: SaveFile, edit app: App) {
 }
 
 fn save_or_warn(file: SaveFile, edit app: App) {
-  save_changes(file, edit app) catch e { app.save_error = "{e}" }
+  save_changes(file, edit app) catch e { app.mark_save_failed("{e}") }
 }
 
 // A win is saved at once, before it's drawn, and other moves a moment later. After a failure the
@@ -54,6 +57,14 @@ fn autosave(file: SaveFile, edit app: App) {
   if app.unsaved.is_empty() { return }
   is_urgent = app.unsaved.has_win() and app.save_error is none
   if is_urgent or ui.every("save", save_interval) { save_or_warn(file, edit app) }
+}
+
+fn handle_quitting(file: SaveFile, edit app: App) {
+  request = quit_keys.pressed(app) else return
+  match request {
+    :quit => quit_or_ask(file, edit app)
+    :go_back => app.withdraw_quit_question()
+  }
 }
 
 // Handles a q. One that answers the question leaves the last try at saving to main.
@@ -69,7 +80,7 @@ fn quit_or_ask(file: SaveFile, edit app: App) {
 
   if app.is_confirming_quit { return ui.quit() }
   save_or_warn(file, edit app)
-  if app.unsaved.is_empty() { ui.quit() } else { app.is_confirming_quit = true }
+  if app.unsaved.is_empty() { ui.quit() } else { app.open_quit_question() }
 }
 
 // Takes over the terminal, runs the view until it ends, and then puts the terminal back.
@@ -81,7 +92,8 @@ fn run_on_screen(file: SaveFile, edit app: App) -> ui.Ending {
   options = ui.Options { uses_alt: false, uses_mouse: false }
   (ending, received) = terminal.full_screen(time_to_stop, screen => with ScreenIo = screen.io() {
     ui.run(edit app, options, (edit draft, edit provider) => with ui.View = edit provider {
-      if view.show(edit draft) { quit_or_ask(file, edit draft) }
+      view.show(edit draft)
+      handle_quitting(file, edit draft)
       autosave(file, edit draft)
     })
   })

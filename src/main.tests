@@ -1,10 +1,12 @@
 // These tests run the real main on a simulated machine. Time is simulated, so waiting takes no
 // time.
+import system { FakeDisk }
 import extra/tui
-import ./fixtures { keys_for }
+import ./fixtures { every_key, keys_for }
 import ./gallery { Gallery }
 import ./moves
 import ./museum
+import ./progress { Progress }
 import server/scenarios {
   CommandResult, HostProcess, becomes_true, main_host, read_file, run_command, start_command,
   write_file,
@@ -47,6 +49,23 @@ fn quit(game: HostProcess) {
 // The game draws on the terminal's alternate screen, and has to leave it.
 fn has_put_terminal_back(game: HostProcess) -> Bool {
   game.terminal_output().contains("\x1b[?1049l")
+}
+
+// Types the keys with no machine or terminal, so that a test can look at the program's state.
+// Returns the text on the screen.
+fn press_in_session(file: SaveFile, edit app: App, keys: Str) -> Text {
+  var session = ui.Session.new((80, 24)), shown = ""
+  for typed in ["", keys] {
+    session.send_keys(typed)
+    shown = session
+      .render((edit provider) => with ui.View = edit provider {
+        view.show(edit app)
+        handle_quitting(file, edit app)
+      })
+      .text()
+  }
+
+  shown
 }
 
 // ## Helpers: saves
@@ -494,6 +513,20 @@ test "another key withdraws the question, and a second q in a row quits" with sc
     game.type_text("q")
     expect game.wait_for_exit(2s) == 1 and screen(game).contains("can't save your progress")
   })
+}
+
+test "on every screen, any other key withdraws the question and does nothing else"
+    with Fs, Disk, FileInfo, FileControl = FakeDisk.new() {
+  file = saves.locate("missing/progress.json")
+  var app = App(Progress())
+  _ = press_in_session(file, edit app, "\r\rll" + each("", "[", "\x1b", "?", "b", "v]"))
+  save_or_warn(file, edit app)
+  before = copy app
+  for key in every_key[..] + ["Q", "\x1b[B", "\x1b[6~", "\x7f", "\x08", "\x11"] {
+    expect press_in_session(file, edit app, "q").contains("Quit?")
+    expect not press_in_session(file, edit app, key).contains("Quit?")
+    expect app == before
+  }
 }
 
 test "if a save works while the question is open, it says so, and still takes a key"

@@ -11,8 +11,7 @@ import ./quit_view
 const min_columns = 80
 const min_rows = 17
 
-// Returns whether the player has asked to quit.
-pub fn show(edit app: App) -> Bool {
+pub fn show(edit app: App) {
   ui.with_size((columns, rows) => {
     if columns < min_columns or rows < min_rows {
       ui.text("Please make the terminal at least {min_columns} by {min_rows}, or press q to quit.")
@@ -37,5 +36,5 @@ pub fn show(edit app: App) -> Bool {
     )
   }
 
-  quit_view.show(edit app)
+  if app.is_confirming_quit { quit_view.show(app.save_error) }
 }

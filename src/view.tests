@@ -1,7 +1,7 @@
 import json
 import ./attempt { Attempt }
 import ./devices { Laser }
-import ./fixtures { keys_for, pick_gallery, pick_opening, room, written_kept }
+import ./fixtures { every_key, keys_for, pick_gallery, pick_opening, room, written_kept }
 import ./gallery { Gallery }
 import ./game { Game }
 import ./grid { cell }
@@ -16,36 +16,7 @@ const end = "\x1b[F"
 const right = "\x1b[C"
 const left = "\x1b[D"
 
-const every_key = [
-  "h",
-  "j",
-  "k",
-  "l",
-  " ",
-  "w",
-  "\r",
-  "u",
-  "r",
-  "[",
-  "]",
-  "\{",
-  "}",
-  home,
-  end,
-  "v",
-  "?",
-  "b",
-  "1",
-  "2",
-  "3",
-  "4",
-  "\t",
-  "x",
-  "t",
-  "\x1b",
-]
-
-// Unlike the keys above, these never leave the gallery.
+// Unlike some of `every_key`, these never leave the gallery.
 const playing_keys = [
   "h",
   "j",
@@ -107,7 +78,7 @@ fn press(edit app: App, keys: Str, size: (Int, Int) = (80, 24)) -> Text {
 }
 
 fn render(edit session: ui.Session, edit app: App) -> Text {
-  session.render((edit provider) => with ui.View = edit provider { _ = show(edit app) }).text()
+  session.render((edit provider) => with ui.View = edit provider { show(edit app) }).text()
 }
 
 fn screen_after(gallery: Gallery, keys: Str, size: (Int, Int) = (80, 24)) -> Text {
@@ -683,7 +654,8 @@ test "a win is kept if it's undone or rewound before it's saved" {
 test "the question before quitting fits the smallest screen, however long the path is" {
   var app = playing(museum.cloakroom, ">>")
   path = each("folder/", "a long name ", "美術館/").repeat(each(1, 8, 500)) + "progress.json"
-  (app.save_error, app.is_confirming_quit) = ("\"{path}\": no such file or folder", true)
+  app.mark_save_failed("\"{path}\": no such file or folder")
+  app.open_quit_question()
   screen = press(edit app, "", (80, 17))
   for part in [
     "can't be saved",
@@ -692,17 +664,5 @@ test "the question before quitting fits the smallest screen, however long the pa
     "goes back.",
   ] {
     expect screen.contains(part)
-  }
-}
-
-test "on every screen, any other key withdraws that question and does nothing else" {
-  var app = App(Progress())
-  _ = press(edit app, "\r\rll" + each("", "[", "\x1b", "?", "b", "v]"))
-  app.save_error = "the disk is full"
-  before = copy app
-  for key in every_key[..] + ["Q", "\x1b[B", "\x1b[6~", "\x7f", "\x08", "\x11"] {
-    app.is_confirming_quit = true
-    expect not press(edit app, key).contains("Quit?")
-    expect app == before
   }
 }
