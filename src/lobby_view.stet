@@ -2,7 +2,7 @@
 import extra/term_ui as ui
 import extra/tui { Style }
 import ./app { App }
-import ./game_view
+import ./key_row
 import ./museum { galleries }
 import ./story
 
@@ -32,7 +32,7 @@ pub fn show(edit app: App) {
   })
 
   ui.spacer()
-  game_view.key_row([("↑↓", "choose"), ("Enter", "break in"), ("q", "quit")])
+  key_row.show([("↑↓", "choose"), ("Enter", "break in"), ("q", "quit")])
   if ui.is_pressed(:enter) { app.enter_gallery() }
 }
 

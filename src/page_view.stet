@@ -2,7 +2,7 @@
 import extra/term_ui as ui
 import ./app { App, Page }
 import ./gallery { Gallery }
-import ./game_view
+import ./key_row
 
 const help = """
   ←↑↓→ hjkl  step, push, pick up   [ ] \{ }  scrub through time
@@ -36,7 +36,7 @@ pub fn show(edit app: App, gallery: Gallery, page: Page) {
       :epilogue => ui.text(gallery.story.epilogue)
     }
 
-    game_view.key_row([("Enter", "go on")])
+    key_row.show([("Enter", "go on")])
     if ui.is_pressed(:enter) {
       if page is :epilogue { app.move_on() } else { app.page = none }
     }

@@ -1,6 +1,7 @@
-// Chooses the screen to show.
+// Chooses the screen to show, and the keys that go with it.
 import extra/term_ui as ui
 import ./app { App }
+import ./game_keys
 import ./game_view
 import ./lobby_view
 import ./page_view
@@ -16,13 +17,15 @@ pub fn show(edit app: App) {
     if columns < min_columns or rows < min_rows {
       ui.text("Please make the terminal at least {min_columns} by {min_rows}, or press q to quit.")
     } else if edit app.demo is some(demo) {
-      match game_view.watch(edit demo, rows) {
+      game_view.show_solution(demo, rows)
+      match game_keys.watch(edit demo) {
         :watch_on => {}
         :take_over => app.take_over_solution(ui.elapsed())
         :go_back => app.demo = none
       }
     } else if copy app.game is some(game) {
-      game_view.play(edit app, game, rows)
+      game_view.show(game, rows)
+      game_keys.play(edit app, game)
       if app.page is some(page) { page_view.show(edit app, game.attempt.gallery, page) }
     } else {
       lobby_view.show(edit app)
