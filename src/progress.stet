@@ -8,17 +8,25 @@ import ./moves
 
 pub type WrittenMoves = Text where moves.parse(it) is not none, "isn't a list of moves"
 
+// An attempt as it's saved: its moves, and if it has any kept moves, those for each loop.
+pub data SavedTake { moves: WrittenMoves, kept: List<List<Deed>>? = none }
+
 pub data Record {
   // The fewest loops in which the gallery has been cleared.
   best: Size? = none,
-  // The moves of the attempt that's under way.
+  // The file has the current take's fields here, where `moves` may be left out. Only `of_takes` and
+  // `current` deal with these two, and everything else has a SavedTake.
   moves: WrittenMoves = "",
-  // Its kept moves, loop by loop, if it has any.
   kept: List<List<Deed>>? = none,
   other: SavedTake? = none,
 }
 
-pub data SavedTake { moves: WrittenMoves, kept: List<List<Deed>>? = none }
+fn Record.of_takes(take current: SavedTake, take other: SavedTake?) -> Record {
+  SavedTake { moves: written, kept } = take current
+  Record { moves: written, kept, other }
+}
+
+fn Record.current(self) -> SavedTake { SavedTake { moves: @moves, kept: @kept } }
 
 // Each record is kept under its gallery's id.
 pub type Progress { galleries: Map<Text, Record> = Map() }
@@ -35,7 +43,7 @@ pub fn Progress.best(self, id: Str) -> Size? { @galleries.get(id)?.best }
 
 pub fn Progress.is_under_way(self, id: Str) -> Bool {
   @galleries.get(id) is some(record)
-    and (not record.moves.is_empty() or record.kept is not none or record.other is not none)
+    and (record.other is not none or record.current() != SavedTake { moves: "" })
 }
 
 // Returns the attempt that's under way at a gallery, or a new one.
@@ -46,9 +54,9 @@ pub fn Progress.resume(self, gallery: Gallery) -> Game {
   // Both takes come back with the same moves and the same kept moves, and so just as they were.
   claim every left: Game {
     if identical(left.attempt.gallery, gallery) and has_attempt(self, left) {
-      is_same_take(result.attempt, left.attempt)
+      is_same_attempt(result.attempt, left.attempt)
         and if left.other is some(other) {
-          result.other is some(resumed) and is_same_take(resumed, other)
+          result.other is some(resumed) and is_same_attempt(resumed, other)
         } else {
           result.other is none
         }
@@ -56,14 +64,12 @@ pub fn Progress.resume(self, gallery: Gallery) -> Game {
   }
 
   record = @galleries.get(gallery.id) else return Game(Attempt(gallery))
-  Game(
-    read_take(gallery, record.moves, record.kept),
-    record.other.map(other => read_take(gallery, other.moves, other.kept)),
-  )
+  Game(read_take(gallery, record.current()), record.other.map(other => read_take(gallery, other)))
 }
 
-fn read_take(gallery: Gallery, written: WrittenMoves, kept: List<List<Deed>>?) -> Attempt {
-  Attempt(gallery, moves.parse(written) else panic("a record's moves are valid"), kept else [])
+fn read_take(gallery: Gallery, saved: SavedTake) -> Attempt {
+  made = moves.parse(saved.moves) else panic("a record's moves are valid")
+  Attempt(gallery, made, saved.kept else [])
 }
 
 // Keeps both takes of an attempt, or if it has been won, how many loops it took.
@@ -83,8 +89,7 @@ pub fn Progress.remember(edit self, game: Game) {
   record = if game.attempt.heist.status is :won {
     Record { best: game.attempt.heist.pasts.size + 1 }
   } else {
-    SavedTake { moves: written, kept } = write_take(game.attempt)
-    Record { moves: written, kept, other: game.other.map(other => write_take(other)) }
+    Record.of_takes(write_take(game.attempt), game.other.map(other => write_take(other)))
   }
 
   @put(game.attempt.gallery.id, record)
@@ -128,29 +133,29 @@ pub spec fn accounts_for(progress: Progress, game: Game) -> Bool {
 
 spec fn has_attempt(progress: Progress, game: Game) -> Bool {
   progress.galleries.get(game.attempt.gallery.id) is some(record)
-    and spells_take(record.moves, record.kept, game.attempt)
+    and spells_take(record.current(), game.attempt)
     and if game.other is some(other) {
-      record.other is some(saved) and spells_take(saved.moves, saved.kept, other)
+      record.other is some(saved) and spells_take(saved, other)
     } else {
       record.other is none
     }
 }
 
-spec fn spells_take(written: Text, kept: List<List<Deed>>?, attempt: Attempt) -> Bool {
-  moves.spells(written, attempt.moves)
-    and if kept is some(loops) {
+spec fn spells_take(saved: SavedTake, attempt: Attempt) -> Bool {
+  moves.spells(saved.moves, attempt.moves)
+    and if saved.kept is some(loops) {
       loops == attempt.kept
     } else {
       every deeds in attempt.kept { deeds.size == 0 }
     }
 }
 
-spec fn is_same_take(first: Attempt, second: Attempt) -> Bool {
+spec fn is_same_attempt(first: Attempt, second: Attempt) -> Bool {
   first.moves == second.moves and first.kept == second.kept
 }
 
-spec fn is_same_attempt(first: Record, second: Record) -> Bool {
-  first.moves == second.moves and first.kept == second.kept and first.other == second.other
+spec fn has_same_takes(first: Record, second: Record) -> Bool {
+  first.current() == second.current() and first.other == second.other
 }
 
 spec fn has_cleared(progress: Progress, id: Text, loops: Int) -> Bool {
@@ -176,7 +181,7 @@ pub spec fn has_new_wins(changes: Progress, before: Progress, after: Progress) -
 // The progress has every win and every attempt that's in `newer`.
 pub spec fn takes_in(progress: Progress, newer: Progress) -> Bool {
   keeps_wins(newer, progress) and every id, record in newer.galleries {
-    progress.galleries.get(id) is some(merged) and is_same_attempt(merged, record)
+    progress.galleries.get(id) is some(merged) and has_same_takes(merged, record)
   }
 }
 
@@ -184,6 +189,6 @@ pub spec fn takes_in(progress: Progress, newer: Progress) -> Bool {
 pub spec fn builds_on(progress: Progress, older: Progress, changes: Progress) -> Bool {
   keeps_wins(older, progress) and every id, record in older.galleries {
     changes.galleries.has(id)
-      or (progress.galleries.get(id) is some(merged) and is_same_attempt(merged, record))
+      or (progress.galleries.get(id) is some(merged) and has_same_takes(merged, record))
   }
 }

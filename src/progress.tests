@@ -41,6 +41,12 @@ test "a save from before there were takes still opens" {
   expect progress.resume(hall) == game_after(hall, "./>") and progress.best(hall.id) == 3
 }
 
+test "a save may leave out the current take's moves, but not the other take's" {
+  progress = json.decode_saved<Progress>(`{"galleries":{"test":{"best":3}}}`)
+  expect progress.resume(hall) == game_after(hall, "") and not progress.is_under_way(hall.id)
+  expect json.decode_saved<Progress>(`{"galleries":{"test":{"other":{}}}}`) fails json.Error { .. }
+}
+
 test "moves that were kept for a loop that the gallery no longer has are dropped" {
   progress = saved_and_loaded(Game(Attempt(hall, [], [[:whistle], [], [:whistle]])))
   expect progress.resume(Gallery { ..hall, loops: 2 }).attempt.kept == [[Deed.whistle], []]
