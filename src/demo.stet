@@ -19,7 +19,7 @@ pub fn Demo.next_move(self) -> Move? {
 }
 
 fn Demo.advance(edit self) {
-  if @next_move() is some(move) { @game.play(move) }
+  if @next_move() is some(move) { @game.apply(:play(move)) }
 }
 
 // Plays the next move, whose time has come.
@@ -50,5 +50,5 @@ pub fn Demo.toggle_pause(edit self) { @is_paused = not @is_paused }
 // Pauses, and goes one move forward or back.
 pub fn Demo.step(edit self, is_forward: Bool) {
   @is_paused = true
-  if is_forward { @advance() } else { @game.undo() }
+  if is_forward { @advance() } else { @game.apply(:undo) }
 }

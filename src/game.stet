@@ -33,6 +33,11 @@ pub type Command =
   | drop_kept
   | swap_takes
 
+// The player can't see what these would do while they're looking at another time.
+fn Command.needs_present(self) -> Bool {
+  self is :play(_) | :undo | :play_kept | :drop_kept | :swap_takes
+}
+
 // Every change to the attempt ends here, so however a win comes, it discards what was kept.
 pub fn Game.new(take attempt: Attempt, take other: Attempt? = none) -> Game {
   proved require if other is some(aside) { identical(aside.gallery, attempt.gallery) }
@@ -64,6 +69,13 @@ pub fn Game.apply(edit self, command: Command) {
     identical(@other, old @other) or @attempt.heist.status is :won
   }
 
+  // While you're scrubbing, these only return to the present.
+  claim if old @cursor is not none
+      and command is :play(_) | :undo | :play_kept | :drop_kept | :swap_takes {
+    identical(self, Game { ..old self, cursor: none })
+  }
+
+  if @cursor is not none and command.needs_present() { return @return_to_present() }
   match command {
     :play(move) => @play(move)
     :scrub(turns) => @scrub(turns)
@@ -79,52 +91,46 @@ pub fn Game.apply(edit self, command: Command) {
 }
 
 // Moves the cursor, and stops it at either end of the timeline.
-pub fn Game.scrub(edit self, turns: Int) {
+fn Game.scrub(edit self, turns: Int) {
   claim identical(@attempt, old @attempt)
 
   turn = (@shown_turn() + turns).clamp(0, @forecast().turn())
   @cursor = if turn == @attempt.heist.turn() { none } else { turn }
 }
 
-pub fn Game.return_to_present(edit self) {
+fn Game.return_to_present(edit self) {
   claim identical(@attempt, old @attempt) and @cursor is none
 
   @cursor = none
 }
 
-pub fn Game.play(edit self, move: Move) {
+fn Game.play(edit self, move: Move) {
+  proved require @cursor is none
+
   spec before = old @attempt
-  spec is_made = old @cursor is none
-    and before.heist.allows(before.gallery, move)
-    and (move is :act(_) or before.heist.deeds.size > 0)
+  spec is_made =
+    before.heist.allows(before.gallery, move) and (move is :act(_) or before.heist.deeds.size > 0)
   claim identical(@attempt.gallery, before.gallery) and @cursor is none
   claim @attempt.moves == if is_made { before.moves + [move] } else { before.moves }
-
-  // The player can't see what a move would do while they're looking at another time.
-  if @cursor is not none { return @return_to_present() }
 
   // A loop in which you've done nothing would be wasted, as by one Enter too many.
   if move is :loop_back and @attempt.heist.turn() == 0 { return }
   @change(attempt => attempt.play(move))
 }
 
-pub fn Game.undo(edit self) {
+fn Game.undo(edit self) {
+  proved require @cursor is none
+
   spec before = old @attempt
   claim identical(@attempt.gallery, before.gallery) and @cursor is none
-  claim @attempt.moves
-    == if old @cursor is none {
-      before.moves[..max(before.moves.size - 1, 0)]
-    } else {
-      before.moves
-    }
+  claim @attempt.moves == before.moves[..max(before.moves.size - 1, 0)]
 
-  if @cursor is not none { return @return_to_present() }
   @change(attempt => attempt.undo())
 }
 
 // Rewinds to the cursor, or with none to the start of this loop, or from there to the start of the
 // loop before.
-pub fn Game.rewind(edit self) {
+fn Game.rewind(edit self) {
   spec before = old @attempt
   spec turn = old @cursor else 0
   claim identical(@attempt.gallery, before.gallery) and @cursor is none
@@ -146,7 +152,7 @@ pub fn Game.rewind(edit self) {
 }
 
 // Takes over the loop of `who` at the turn on the screen, and sets the attempt aside.
-pub fn Game.take_over(edit self, who: Who) {
+fn Game.take_over(edit self, who: Who) {
   spec before = old @attempt
   spec mine = before.heist.pasts.size
   spec is_past = old @cursor is some(turn) and turn < before.heist.deeds.size
@@ -208,26 +214,27 @@ pub fn Game.can_take_over_solution(self, watched: Attempt) -> Bool {
     and watched.heist.status is not :won
 }
 
-pub fn Game.play_kept(edit self) {
+fn Game.play_kept(edit self) {
+  proved require @cursor is none
   claim identical(@attempt.gallery, old @attempt.gallery) and @cursor is none
   claim attempt.is_played_on(old @attempt, @attempt)
-  claim old @cursor is none or identical(@attempt, old @attempt)
 
-  if @cursor is not none { return @return_to_present() }
   var played = copy @attempt
   stop = played.play_kept()
   self = Game(played, @other)
   @stop = stop
 }
 
-pub fn Game.drop_kept(edit self) {
-  if @cursor is not none { return @return_to_present() }
+fn Game.drop_kept(edit self) {
+  proved require @cursor is none
+
   @change(attempt => attempt.drop_kept())
 }
 
-pub fn Game.swap_takes(edit self) {
+fn Game.swap_takes(edit self) {
+  proved require @cursor is none
   claim identical(@attempt.gallery, old @attempt.gallery) and @cursor is none
-  claim if old @cursor is none and old @other is some(aside) {
+  claim if old @other is some(aside) {
     @attempt.moves == aside.moves
       and (aside.heist.status is :won
         or (identical(@attempt, aside) and identical(@other, some(old @attempt))))
@@ -235,7 +242,6 @@ pub fn Game.swap_takes(edit self) {
     identical(@attempt, old @attempt) and identical(@other, old @other)
   }
 
-  if @cursor is not none { return @return_to_present() }
   if @other is some(other) { self = Game(other, @attempt) }
 }
 

@@ -24,7 +24,7 @@ test "the cursor stops at the start of the loop, and at midnight or a paradox" {
 test "a move or an undo while scrubbing only returns to the present" {
   var game = game_after(corridor, ">>")
   game.scrub(each(-1, 1))
-  if each(true, false) { game.play(:act(:wait)) } else { game.undo() }
+  game.apply(each(Command.play(:act(:wait)), :undo))
   expect game == game_after(corridor, ">>")
 }
 

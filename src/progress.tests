@@ -56,6 +56,6 @@ test "another take that turns out to win does so when it's swapped in" {
   written = `{"galleries":{"test":{"moves":".","other":{"moves":">>","kept":[["whistle"]]}}}}`
   var game = json.decode_saved<Progress>(written).resume(hall)
   expect game.attempt.heist.status is :playing
-  game.swap_takes()
+  game.apply(:swap_takes)
   expect game == game_after(hall, ">>")
 }
