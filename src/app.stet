@@ -73,53 +73,59 @@ pub fn App.move_on(edit self) {
   @enter_gallery()
 }
 
-// Every change to the game goes through here, so that the progress always has it.
 pub fn App.change_game(edit self, command: Command) {
+  claim records_change(old self, self)
+
+  @edit_game(game => game.apply(command))
+}
+
+// Ends the watching, and carries on from the move that's on the screen, if the game allows that.
+pub fn App.take_over_solution(edit self, now: Duration) {
+  claim records_change(old self, self)
   claim if old @game is some(before)
-      and @game is some(after)
-      and (after.attempt != before.attempt or after.other != before.other) {
-    progress.accounts_for(@progress, after) and progress.accounts_for(@unsaved, after)
-  } else {
-    identical(@progress, old @progress) and identical(@unsaved, old @unsaved)
+      and old @demo is some(demo)
+      and identical(demo.game.attempt.gallery, before.attempt.gallery) {
+    hint = demo.hint(now)
+    if hint.moves.is_empty() or hint.heist.status is :won or before.attempt.heist.status is :won {
+      identical(self, old self)
+    } else {
+      @demo is none and @game is some(after) and carries_on(before, hint, after)
+    }
   }
 
+  hint = @demo?.hint(now) else return
+  var is_taken_over = false
+  @edit_game(game => is_taken_over = game.take_over_solution(hint))
+  if is_taken_over { @demo = none }
+}
+
+// Every change to the game goes through here, so that the progress always has it.
+inline fn App.edit_game(edit self, change: fn(edit Game)) {
   edit game = @game else return
   before = copy game
-  game.apply(command)
+  change(edit game)
   if game.attempt != before.attempt or game.other != before.other {
     record(edit @progress, edit @unsaved, game)
   }
 }
 
-// Ends the watching, and carries on from the move that's on the screen, if the game allows that.
-pub fn App.take_over_solution(edit self, now: Duration) {
-  claim if old @game is some(before)
-      and old @demo is some(demo)
-      and identical(demo.game.attempt.gallery, before.attempt.gallery) {
-    seen = demo.seen(now)
-    if seen.moves.is_empty() or seen.heist.status is :won or before.attempt.heist.status is :won {
-      identical(self, old self)
-    } else {
-      @demo is none
-        and @game is some(after)
-        and carries_on(before, seen, after)
-        and (after.attempt == before.attempt and after.other == before.other
-          or progress.accounts_for(@unsaved, after))
-    }
-  }
-
-  watched = @demo?.seen(now) else return
-  if @game is some(game) and game.can_take_over_solution(watched) {
-    @change_game(:take_over_solution(watched.moves))
-    @demo = none
+// If either take has changed, that's in the progress and is waiting to be saved. Otherwise the
+// progress is left alone.
+spec fn records_change(before: App, after: App) -> Bool {
+  if before.game is some(was)
+      and after.game is some(now)
+      and (now.attempt != was.attempt or now.other != was.other) {
+    progress.accounts_for(after.progress, now) and progress.accounts_for(after.unsaved, now)
+  } else {
+    identical(after.progress, before.progress) and identical(after.unsaved, before.unsaved)
   }
 }
 
-// `after` is at the very heist that was seen, with no later move made or kept, and has set aside
+// `after` is at the hint's very heist, with no later move made or kept, and has set aside
 // any attempt of the player's own in `before`.
-pub spec fn carries_on(before: Game, seen: Attempt, after: Game) -> Bool {
-  after.attempt.moves == seen.moves
-    and after.attempt.heist == seen.heist
+pub spec fn carries_on(before: Game, hint: Attempt, after: Game) -> Bool {
+  after.attempt.moves == hint.moves
+    and after.attempt.heist == hint.heist
     and after.cursor is none
     and game.sets_aside(before, after)
     and game.only_follows_solution(after.attempt)
@@ -127,12 +133,12 @@ pub spec fn carries_on(before: Game, seen: Attempt, after: Game) -> Bool {
 
 // However many times in a row the solution is taken over, the other take is the attempt of your own
 // that you had before, whether you were playing it or it was already set aside.
-pub proof fn hints_keep_your_attempt(games: [Game], seen: [Attempt], count: Int) {
-  require games.size == seen.size + 1 and 1 <= count <= seen.size
-  require every index, hint in seen { carries_on(games[index], hint, games[index + 1]) }
+pub proof fn hints_keep_your_attempt(games: [Game], hints: [Attempt], count: Int) {
+  require games.size == hints.size + 1 and 1 <= count <= hints.size
+  require every index, hint in hints { carries_on(games[index], hint, games[index + 1]) }
   claim game.sets_aside(games[0], games[count])
 
-  if count > 1 { hints_keep_your_attempt(games, seen, count - 1) }
+  if count > 1 { hints_keep_your_attempt(games, hints, count - 1) }
 }
 
 fn record(edit whole: Progress, edit unsaved: Progress, game: Game) {

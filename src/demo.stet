@@ -10,7 +10,7 @@ pub type Demo {
   // When it last played a move by itself, by the screen's clock.
   pub readonly played_at: Duration? = none,
 }
-  claim @game.attempt.moves.is_prefix_of(@game.attempt.gallery.solution)
+  claim game.only_follows_solution(@game.attempt)
 
 pub fn Demo.new(gallery: Gallery) -> Demo { Demo { game: Game(Attempt(gallery)) } }
 
@@ -28,10 +28,10 @@ pub fn Demo.play_on(edit self, now: Duration) {
   @played_at = now
 }
 
-// Returns the solution as far as the player has seen it. If a move falls due while a key is
-// waiting, they're handled at the same instant, the move first, with nothing drawn in between. So
-// that move is left out.
-pub fn Demo.seen(self, now: Duration) -> Attempt {
+// Returns the hint, which is the solution as far as it has been drawn. If a move falls due while a
+// key is waiting, they're handled at the same instant, the move first, with nothing drawn in
+// between. So that move is left out.
+pub fn Demo.hint(self, now: Duration) -> Attempt {
   spec played = @game.attempt
   claim identical(result.gallery, played.gallery)
   claim if @played_at == now {
@@ -40,9 +40,9 @@ pub fn Demo.seen(self, now: Duration) -> Attempt {
     identical(result, played)
   }
 
-  var watched = copy @game.attempt
-  if @played_at == now { watched.undo() }
-  watched
+  var hint = copy @game.attempt
+  if @played_at == now { hint.undo() }
+  hint
 }
 
 pub fn Demo.toggle_pause(edit self) { @is_paused = not @is_paused }

@@ -20,7 +20,7 @@ pub type Game {
     @other is none and every deeds in @attempt.kept { deeds.is_empty() }
   }
 
-// Everything that the player can do to a game.
+// Everything that the player can do to a game, except taking over its solution.
 pub type Command =
   | play(Move)
   | scrub(turns: Int)
@@ -28,7 +28,6 @@ pub type Command =
   | rewind
   | return_to_present
   | take_over(Who)
-  | take_over_solution(watched: List<Move>)
   | play_kept
   | drop_kept
   | swap_takes
@@ -65,7 +64,7 @@ pub fn Game.apply(edit self, command: Command) {
   }
 
   // The other take stays as it was set aside, until the next takeover, a swap or a win.
-  claim if command is not :take_over(_) | :take_over_solution(_) | :swap_takes {
+  claim if command is not :take_over(_) | :swap_takes {
     identical(@other, old @other) or @attempt.heist.status is :won
   }
 
@@ -83,7 +82,6 @@ pub fn Game.apply(edit self, command: Command) {
     :rewind => @rewind()
     :return_to_present => @return_to_present()
     :take_over(who) => @take_over(who)
-    :take_over_solution(watched) => @take_over_solution(watched)
     :play_kept => @play_kept()
     :drop_kept => @drop_kept()
     :swap_takes => @swap_takes()
@@ -178,17 +176,28 @@ fn Game.can_take_over(self, who: Who) -> Bool {
     and (who < heist.pasts.size or (who == heist.pasts.size and @shown_turn() < heist.turn()))
 }
 
-// Starts an attempt from the solution's moves that have been watched, and sets this one aside,
-// unless it's only an earlier hint and there's already another take.
-pub fn Game.take_over_solution(edit self, watched: [Move]) {
-  // Whatever was watched, an attempt of your own isn't lost, and watching alone wins nothing.
-  claim identical(self, old self)
-    or (sets_aside(old self, self) and @attempt.heist.status is not :won)
+// Carries on from a hint, and returns whether that's allowed. The attempt is set aside, unless it's
+// only an earlier hint and there's already another take.
+pub fn Game.take_over_solution(edit self, take hint: Attempt) -> Bool {
+  require hint.gallery == @attempt.gallery
+  claim identical(@attempt.gallery, old @attempt.gallery)
 
-  taken = Attempt(@attempt.gallery, watched)
-  if not @can_take_over_solution(taken) { return }
+  // Whatever the hint is, an attempt of your own isn't lost, and watching alone wins nothing.
+  claim if result {
+    sets_aside(old self, self) and @attempt.heist.status is not :won
+  } else {
+    identical(self, old self)
+  }
+
+  // A hint that has reached the win is refused, since a win would discard the attempt that's set
+  // aside.
+  if hint.moves.is_empty() or hint.heist.status is :won or @attempt.heist.status is :won {
+    return false
+  }
+
   aside = if @attempt.is_hint() and @other is some(other) { other } else { @attempt }
-  self = Game(taken, aside)
+  self = Game(hint, aside)
+  true
 }
 
 // `after` has the attempt from `before` as its other take. But one that only follows the solution
@@ -204,14 +213,6 @@ pub spec fn sets_aside(before: Game, after: Game) -> Bool {
 pub spec fn only_follows_solution(attempt: Attempt) -> Bool {
   attempt.moves.is_prefix_of(attempt.gallery.solution)
     and every deeds in attempt.kept { deeds.is_empty() }
-}
-
-// A solution that has reached its win is refused, since a win would discard the attempt that's set
-// aside.
-pub fn Game.can_take_over_solution(self, watched: Attempt) -> Bool {
-  @attempt.heist.status is not :won
-    and not watched.moves.is_empty()
-    and watched.heist.status is not :won
 }
 
 fn Game.play_kept(edit self) {

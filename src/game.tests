@@ -106,9 +106,9 @@ test "a solution's moves become mine, and my attempt is set aside with its kept 
   game.take_over(0)
   mine = copy game.attempt
   game.scrub(each(-1, 0, 1))
-  watched = each(">", "..w/", "./>")
-  game.take_over_solution(moves.literal(watched))
-  expect game == Game(attempt_after(corridor, watched), mine)
+  hint = attempt_after(corridor, each(">", "..w/", "./>"))
+  expect game.take_over_solution(hint)
+  expect game == Game(hint, mine)
 }
 
 test "only the solution's opening moves, with nothing kept, leave the other take alone" {
@@ -124,15 +124,16 @@ test "only the solution's opening moves, with nothing kept, leave the other take
   mine = Attempt(museum.cloakroom, moves.literal(written), kept)
   other = attempt_after(museum.cloakroom, "w")
   var game = Game(mine, other)
-  game.take_over_solution(moves.literal(">>^"))
+  expect game.take_over_solution(attempt_after(museum.cloakroom, ">>^"))
   expect game.other == if is_opening and kept == [[], []] { other } else { mine }
 }
 
 test "a solution isn't taken over before its first move, at its win, or after mine" {
-  (mine, watched) = each((".", ""), (".", ">>"), ("", ">>"), (">>", ">"))
-  var game = game_after(room(["S$E"]), mine)
+  (mine, hint) = each((".", ""), (".", ">>"), ("", ">>"), (">>", ">"))
+  gallery = room(["S$E"])
+  var game = game_after(gallery, mine)
   before = copy game
-  game.take_over_solution(moves.literal(watched))
+  expect not game.take_over_solution(attempt_after(gallery, hint))
   expect game == before
 }
 
@@ -225,7 +226,7 @@ test "takes and kept moves agree with a slow model" (opening: u8, steps: Steps) 
       }
       :take_over_solution(wanted) => {
         count = Int(wanted) % (workshop.solution.size + 1)
-        game.apply(:take_over_solution(workshop.solution[..count]))
+        _ = game.take_over_solution(Attempt(workshop, workshop.solution[..count]))
         if now.status is not :won and 0 < count < workshop.solution.size {
           left = replace(edit model, ModelTake { made: workshop.solution[..count] })
           hints = List.filled_by(workshop.solution.size, size => ModelTake {
@@ -322,10 +323,10 @@ test "however many times in a row I take over the solution, t brings back my own
   if mine.heist.status is :won { return }
 
   for choice in choices {
-    watched = pick_opening(gallery, choice, min_moves: 1)
-    game.take_over_solution(watched)
+    opening = pick_opening(gallery, choice, min_moves: 1)
+    expect game.take_over_solution(Attempt(gallery, opening))
     var swapped = copy game
     swapped.swap_takes()
-    expect game.attempt.moves == watched and swapped.attempt == mine
+    expect game.attempt.moves == opening and swapped.attempt == mine
   }
 }
