@@ -11,7 +11,7 @@ fn rewound(written: Str, turn: Size) -> Text {
   moves.format(attempt.moves)
 }
 
-test "a move after the end isn't kept" {
+test "a move after the attempt has ended is ignored" {
   expect attempt_after(hall, ">>.</") == attempt_after(hall, ">>")
 }
 

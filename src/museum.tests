@@ -30,8 +30,7 @@ test "a round goes a step at a time, and doesn't begin in a shelter" {
 test "no gallery can be beaten by sneaking through it alone" {
   set_time_limit(120s)
   gallery = galleries[each(0..galleries.size)]
-  alone = solver.shortest(gallery, heist.Heist(gallery), world => world.has_escaped(gallery.plan))
-  expect alone.map(found => moves.format(found)) is none
+  expect solver.escape_alone(gallery).map(found => moves.format(found)) is none
 }
 
 test "devices are on walls, and guards keep to their rounds if they're left alone" {

@@ -1,5 +1,11 @@
-// What it means for a self to be able to do a deed, and to have done it. The claims about paradoxes
-// are stated in these terms, which are kept apart from the code that they judge.
+// The game's rules, in the terms that the claims use. They're kept apart from the code that they
+// judge. This file says what it means to be able to do a deed, and to have done it. Its parts say:
+// - sight: what it means to be seen, and to be caught
+// - museum: how the guards and the doors move
+// - turn: all that may happen in one turn, and when a paradox is real
+// - night: how the turns of a loop fit together, and how it ends
+// - replay: how a list of moves leads to a heist
+// - promises: what all of that adds up to for a player
 import ./attempt { Attempt }
 import ./deeds { Action, Deed, Obstacle }
 import ./devices { Camera, Laser }
