@@ -68,10 +68,12 @@ pub fn Game.apply(edit self, command: Command) {
     identical(@other, old @other) or @attempt.heist.status is :won
   }
 
-  // While you're scrubbing, these only return to the present.
+  // While you're scrubbing, these only return to the present. No other command is cut short.
   claim if old @cursor is not none
       and command is :play(_) | :undo | :play_kept | :drop_kept | :swap_takes {
     identical(self, Game { ..old self, cursor: none })
+  } else {
+    command is :return_to_present or Game.return_to_present never called
   }
 
   if @cursor is not none and command.needs_present() { return @return_to_present() }
