@@ -1,19 +1,41 @@
 # The Museum Time Loop
 
-A turn-based heist for the terminal. You have the last few minutes before midnight to steal a prize,
-and you can live them several times. Your earlier selves repeat what they did, so one can hold a
-door while another draws a guard away. Make their past impossible, and the paradox ends the attempt.
-There are eight galleries, with guards, lasers, crates and cameras.
+This is a puzzle game for the terminal, in which you rob a museum with the help of your earlier
+selves. You have the last few minutes before midnight to steal a prize, and you can live them
+several times. Each time that you loop back, your earlier selves repeat what they did, so one can
+hold a door while another draws a guard away. If you make their past impossible, that's a paradox,
+and you have to go back and try something else. There are eight galleries, with guards, lasers,
+crates and cameras, and each has a solution that you can watch.
+
+## Play the first gallery
+You need a terminal of at least 80 columns by 17 rows, and the game looks best from 80 by 24 up.
+Build it, and start it with a new save file:
 
     stet build
-    tmp/main
-    tmp/main --save my-progress.json
+    tmp/main --save tmp/first-visit.json
 
-It needs a terminal of at least 80 by 17, and looks best from 80 by 24 up. Progress is saved as you
-play, in `$XDG_STATE_HOME/timeloop` or else `~/.local/state/timeloop`, unless you pass `--save`.
-If `q` finds progress that it can't save, it says why and asks first. Another `q` tries once more
-and quits either way, and any other key goes back. Ctrl-C never asks. If you remove the save and
-quit with no move since, nothing is written, and you start afresh.
+1. Press Enter to break into the Cloakroom, and Enter again to close its briefing. You are the `@`.
+   The prize, `$$`, is behind door A, which is open only while something stands on switch A.
+2. Type `llkkll`, which is two steps right, two up and two right. The arrow keys work too. The game
+   says "Switch A is down."
+3. Press Enter to stay there until midnight, and loop back. You're at the entrance again, and so is
+   Self 1, who is about to walk to the switch.
+4. Press `l` 17 times. Self 1 opens the door, and you walk through it, over the prize and out of the
+   exit. The game says "You're out with the golden cuckoo, and history holds."
+5. Press Enter to read on, or `q` to quit.
+
+## Going back and trying again
+Four words come up in the game and on this page.
+
+- An **attempt** is all that you've done so far in one gallery, over all of its loops. A capture or
+  a paradox ends it, but you can undo that.
+- A **deed** is what a move turned out to do: a walk, a push, a pickup, a whistle or a wait. Your
+  earlier selves repeat your deeds, so a step that was blocked is repeated as a wait.
+- A **kept move** is a deed that's waiting to be played again. You can take over an earlier loop at
+  any turn, and the rest of that loop and the later loops are then kept for you. Kept moves are
+  underlined on the timelines, as `^ > v <` for a step, `.` for a wait and `w` for a whistle.
+- A **take** is one version of your attempt. When you take over, the attempt as it stood is set
+  aside as the other take, so that you can swap back to it. There's only ever one other take.
 
 | Key | What it does |
 |-|-|
@@ -22,124 +44,118 @@ quit with no move since, nothing is written, and you start afresh.
 | `w` | Whistle, to draw the guards within six steps |
 | Enter | Stay where you are until midnight, and loop back |
 | `u` or Backspace | Undo a move |
-| `[` `]`, `{` `}`, Home, End | Scrub through the past, and the future in which you stand still |
-| `r` | Rewind to the cursor, or to the start of the loop, or from there to the loop before |
-| `1` to `4` | Take over that loop at the turn on the screen, and keep the rest of it and the later loops |
+| `[` `]`, `{` `}`, Home, End | Scrub: look at the past, or at the future in which you stand still |
+| `r` | Rewind to the turn that you've scrubbed back to, or else to the start of the loop, or from there to the loop before |
+| `1` to `4` | Take over that loop at the turn on the screen |
 | Tab | Play the kept moves, until one wouldn't go as it did |
 | `x` | Drop this loop's next kept move |
-| `t` | Swap with the take that the last takeover set aside |
-| `v` | Watch a solution, which Enter takes over |
-| `?`, `b`, Esc, `q` | Help, the briefing, the lobby, quit |
-
-To clear the first gallery, press Enter twice, type `llkkll` to reach the switch, press Enter to
-loop back, and walk right to the exit.
+| `t` | Swap with the other take |
+| `v` | Watch the solution |
+| `?`, `b`, Esc, `q` | Show the help, show the briefing, go back to the present or the lobby, quit |
 
 To retime an earlier self, scrub to the turn and press its number. Add moves, or drop some with `x`,
-and press Tab to replay the rest. Kept moves are underlined on the timelines, as `^ > v <` for a
-step, `.` for a wait and `w` for a whistle.
+and press Tab to replay the rest.
 
-If you want only the start of a solution, press Enter while you watch it, playing or paused. Its
-moves so far become your own, with none kept, and `t` brings back your old attempt. It still does
-if you come back for a longer hint, since the solution's own opening never replaces your other take.
-Enter does nothing before the solution's first move or after its last, or if your own attempt has
-won. Space pauses, `←` and `→` step, and Esc or `v` goes back to your attempt as you left it.
+While you watch the solution, Space pauses, `←` and `→` step, and Esc or `v` goes back to your
+attempt as you left it. If you want only a hint, press Enter to take over the solution as far as
+you've seen it. Its moves become your own, with none kept, and `t` brings back your old attempt,
+even if you come back for a longer hint. Enter does nothing before the solution's first move or
+after its last, or if your own attempt has won.
+
+## Saving
+Your progress is saved as you play. Without `--save`, it's in progress.json, in the folder
+`$XDG_STATE_HOME/timeloop` or else `~/.local/state/timeloop`. If you remove the save and quit with
+no move since, nothing is written, and you start afresh.
+
+If `q` finds progress that it can't save, it says why and asks first. Another `q` tries once more
+and quits either way, and any other key goes back. Ctrl-C never asks.
+
+## Limits
+- A rewind can't be undone.
+- Two copies of the game that play the same gallery overwrite each other's attempt. No win is lost.
+- The usual save file can't be a link into another folder. Link its whole folder, or use `--save`.
 
 ## What's proved
-These hold for any gallery and any moves. They're about calls that return, so they don't rule out a
-crash. The game's rules are stated in src/truth.stet and src/truth/, apart from the code.
+The compiler proves these promises for any gallery and any moves. They don't rule out a crash.
 
-An attempt:
-- The same moves at a gallery always play out the same way.
-- Looping back gives the new earlier self exactly your deeds, and each turn gives it the deed of
-  that turn. Until a paradox, it stands just where you stood.
-- A paradox names an earlier self and the turn that has just been played. Either that self is
-  caught, or it can't do its deed even after you've moved, and the obstacle that's named is really
-  there. The message for the present turn is made from that paradox.
-- A win means that you're at the exit with the prize, within the gallery's loops, and that every
-  earlier self did all of its deeds until midnight, with nobody caught.
+1. **The same moves always play out the same way.**
+2. **Your earlier selves do just what you did,** and stand just where you stood, until a paradox.
+3. **A paradox is real.** The earlier self that it names is caught in that turn, or can't do its
+   deed because of an obstacle that's really there.
+4. **A win is real.** You're at the exit with the prize, within the gallery's loops, and every
+   earlier self did all of its deeds until midnight, with nobody caught.
+5. **Going back is exact.** An undo drops the last move, and a rewind gives the loop just as it was
+   at that turn. A rewind into the last move's wait for midnight drops just that move.
+6. **Tab never gets anyone caught or causes a paradox.** It only adds moves that you could have
+   made, and they play out just as they would by hand.
+7. **No win is forgotten or made worse while the game runs,** and a new one waits to be saved until
+   a save succeeds. Reading and writing the file itself is only tested.
 
-A turn:
-- Each self does its deed once, unless there's a paradox. A push moves its crate, a whistle sounds,
-  and what's picked up is held. Then the guards move and the doors follow their switches. Nothing
-  else changes, and a turn that stops at a self that can't go on has changed only by the others'
-  deeds.
-- Someone is caught exactly when a guard is on their cell or sees them, or a lit beam reaches them.
-  Nobody is caught in a shelter, so long as no guard's round begins in it.
-- A guard takes the next place on their round, or one step at most on an errand, and only onto open
-  floor. They set off for a self that a camera sees, or else for a whistle that they hear, and leave
-  their round for nothing else.
+Some finer points are proved too. The rules that the proofs use are in src/truth.stet and
+src/truth/.
 
-Going back:
-- An undo drops the last move. A rewind gives the same loop just as it was at the turn that was
-  asked for. If that turn was part of the last move's wait for midnight, it drops just that move.
-- Moving the cursor changes nothing in the attempt.
+**A turn.** Each self does its deed once, unless there's a paradox. Then the guards move, the doors
+follow their switches, and nothing else changes. Someone is caught exactly when a guard is on their
+cell or sees them, or a lit beam reaches them. Nobody is caught at the entrance, at the exit or
+behind a curtain, so long as no guard's round begins there. A guard takes the next place on their
+round, or one step at most on an errand, and only onto open floor. They leave their round only for a
+self that a camera sees, or else for a whistle that they hear. A paradox's message is made from that
+paradox.
 
-Taking over:
-- Tab never gets anyone caught or causes a paradox. It only adds moves that you could have made, and
-  leaves the heist just as making them by hand would.
-- Taking over a loop sets your attempt aside exactly as it stood, as the other take, in place of any
-  earlier one. A win discards that take. For an earlier self, this assumes that the takeover
-  isn't itself a win, which is only tested.
-- Unless you're scrubbing, `t` swaps the two takes. It changes neither, unless the one that comes in
-  has already won.
-- Taking over your own loop goes back as a rewind does, and needs a cursor in the past. You can't
-  take over a loop that you haven't reached, or any loop after a win.
-- Taking over a solution ends the watching. You get the heist as far as the solution has played it,
-  with no kept moves, and never a win. If the solution moves at the very instant that you press
-  Enter, that move is left out.
-- It sets your attempt aside, unless you already have another take and your attempt is only the
-  solution's opening moves, with nothing kept. However many more times in a row you take it over,
-  the other take stays the same.
-- You can take over a solution except before its first move, once it has won, or once you have. Then
-  nothing changes.
-- A move, an undo or a rewind leaves the kept moves alone, unless it wins. A won attempt has no kept
-  moves and no other take.
+**Scrubbing.** It changes nothing in your attempt. A move, an undo, Tab, `x` or `t` while you're
+scrubbing only returns to the present.
 
-Progress (reading and writing the save file itself is only tested):
-- Your win is recorded when it's shown. While the game runs, no win is forgotten or made worse, and
-  a new one stays queued for saving until a save succeeds.
-- Each change to an unfinished attempt is queued for saving, with its kept moves and its other take.
-  Resuming from that record gives back both takes as they were. That the change stays queued until
-  it's saved is only tested.
-- Merging your progress with a save keeps every win from both, the attempts that you've changed, and
-  the save's other attempts.
-- A first `q` tries to save, and quits only if nothing is left queued. Otherwise it opens its
-  question, with a reason, and a `q` there quits. No screen has a way of its own to quit.
-- When you quit, or the terminal fails, the game saves what's queued or exits with an error. After
-  that error, whatever wasn't saved is lost, even a win.
+**Taking over a loop.** It sets your attempt aside exactly as it stood, and `t` swaps the two takes
+without changing either. That leaves out a takeover or a swap that is itself a win, since a win
+discards the kept moves and the other take. Short of a win, a move, an undo or a rewind leaves them
+both alone. Taking over your own loop goes back as a rewind does. You can't take over a loop that
+you haven't reached, or any loop after a win.
+
+**Taking over the solution.** It's refused only before the solution's first move, once it has won,
+or once you have, and then nothing changes. Otherwise you get the solution as far as it has played,
+less any move that it makes at the very instant of your Enter, with no kept moves and never a win.
+Your attempt is set aside, unless it's only the solution's opening moves with nothing kept and you
+already have another take. So any number of hints in a row leaves the same other take.
+
+**Saving.** Each change to an unfinished attempt is put in line for saving, and resuming from that
+record gives back both takes as they were. Merging it with a save keeps every win from both, the
+attempts that you've changed, and the save's other attempts. A first `q` tries to save, and quits
+only if nothing is left waiting. When you quit, or the terminal fails, the game saves what's waiting
+or exits with an error. After that error, whatever wasn't saved is lost, even a win.
 
 ## What's only tested
-- Each gallery's solution wins, and no gallery can be beaten alone in silence. The galleries' rounds
-  go a step at a time, and don't begin in a shelter.
-- Reading a plan from its drawing, and a round from its habit. The proofs take both as given.
-- The order in which selves act within a turn, and that your own step is refused only when it's
-  blocked, or picks up what's there.
-- Which way a guard goes on an errand, which of several alarms they choose, how they search, and
-  that they ever get back to their round. Also when a guard on their round dozes, and that they
-  don't set off for a door that's open only in passing.
-- Which moves are allowed when, and that each key leads to its command. Watching a solution leaves
-  your attempt alone.
-- That watching plays the solution's moves in order, and that those which Enter takes over are just
-  the ones that had been drawn.
-- Where taking over an earlier self puts you, which moves are kept, and which one `x` drops. That
-  Tab plays those very deeds and stops no sooner than it must, so that with no change it repeats
-  every loop. These are compared with a slow model.
-- That `q` works on every screen, that its question can be read, and that another key only withdraws
-  it.
-- The drawing of the screen, and the words in which a paradox is told, or Tab says why it stopped.
-- That each save merges with what the file holds and writes the result, and that the game opens
-  where you left it. This is tried with crashes, signals, a full disk and several copies of the game
-  at once. Unless saving fails, a win is saved before it's shown, but a kill can lose the last
-  quarter of a second's other moves.
-- That a save makes the usual folder again if it's gone, and never one that `--save` names.
+1. **Every gallery can be beaten,** since its solution wins. None can be beaten alone in silence,
+   though the Portrait Gallery can be with whistles.
+2. **The game opens where you left it.** Saving is tried with crashes, signals, a full disk, a
+   removed folder and several copies of the game at once. Unless saving fails, a win is saved before
+   it's shown, but a kill can lose the last quarter of a second's other moves.
+3. **The screen and the keys work as this page says.** That covers the drawing, the wording of the
+   messages, which moves are allowed when, and `q` and its question on every screen.
+
+**The museum.** The proofs take each gallery's floor plan and rounds as given. Tests check how those
+are read, and that a round goes a step at a time and doesn't begin where nobody can be caught. They
+also check the order in which selves and guards act, and what your own step comes to. So too with
+where a guard goes on an errand, which alarm they choose, when they doze, which doors they set off
+for, and that they get back to their round.
+
+**Taking over.** Tests compare the game with a slow model for where taking over an earlier self puts
+you, which moves are kept, which one `x` drops, and that Tab plays those very deeds and stops no
+sooner than it must. They also check that such a takeover is never a win, that watching the solution
+plays its moves in order and leaves your attempt alone, and that a hint has just the moves that had
+been drawn.
 
 ## The code
+`stet prove --thorough` checks the proofs, and `stet test --thorough --scripts` runs the tests.
+NOTES.md has the rules that must always hold, and the finer rules of play.
+
 | In src/ | What's there |
 |-|-|
 | museum, story | The galleries, their solutions and their text |
 | gallery, plan, rounds, devices, grid | What a gallery is made of |
-| world, deeds, guards, security, turns | The rules of one turn |
+| world, deeds, guards, passing, security, turns | The rules of one turn |
 | moves, heist, attempt, playback | Loops, replay, rewinding, taking over and Tab |
 | truth, truth/ | The terms that the claims use, and in truth/promises what they add up to |
 | app, game, demo, progress, saves | The program's state, and saving it |
-| view, the other views, board, palette, words | The screen and the keys |
+| view, the other views, key_row, board, palette, words | The screen |
+| game_keys, quit_keys | The keys in a gallery, and those for quitting |
+| main | Starting, saving as you play, and quitting |

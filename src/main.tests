@@ -129,6 +129,19 @@ fn each_stuck_game() -> (HostProcess, Str) {
 
 // ## Starting
 
+test "the first gallery goes as README.md says" with scenarios {
+  on_machine(() => {
+    write_file("tmp/main", "")
+    game = start("--save tmp/first-visit.json")
+    press(game, "\r\r", "Steal the golden cuckoo")
+    press(game, "llkkll", "Switch A is down.")
+    press(game, "\r", "Self 1 is about to")
+    press(game, "l".repeat(17), "You're out with the golden cuckoo, and history holds.")
+    quit(game)
+    expect read_file("tmp/first-visit.json") == cloakroom_cleared
+  })
+}
+
 test "it says so if there's no terminal" with scenarios {
   on_machine(() => {
     ran = run_command("")
