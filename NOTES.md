@@ -81,7 +81,8 @@ The museum:
 
 Progress:
 - A gallery opens when the one before it is cleared, and remembers the fewest loops that it took.
-  Any win of your own clears it, even one after a hint or with no earlier self.
+  Any win of your own clears it, even one after a hint or with no earlier self, but watching the
+  solution doesn't.
 - An attempt is under way, and opens without its briefing, even if kept moves or another take are
   all that it has.
 - If the save file is removed or replaced while the game runs, the next save puts back every win
